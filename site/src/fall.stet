@@ -68,5 +68,9 @@ pub fn Fall.is_clear_of(self, other: Fall) -> Bool {
 
 // Every way that a chimney could fall from a square of the map, even if it would leave the map.
 pub fn all_falls(side: Side, height: Height) -> List<Fall> {
+  claim every fall: Fall {
+    result.has(fall) == (fall.height == height and fall.base.column < side and fall.base.row < side)
+  }
+
   grid.all_cells(side).flat_map(base => Heading.all.map(heading => Fall { base, heading, height }))
 }

@@ -27,6 +27,8 @@ pub fn cell_at(column: Int, row: Int, side: Side) -> Cell? {
 
 // Every square of a map, in reading order.
 pub fn all_cells(side: Side) -> List<Cell> {
+  claim every cell: Cell { result.has(cell) == (cell.column < side and cell.row < side) }
+
   var cells = List<Cell>()
   for row in 0..side {
     for column in 0..side { cells.push(Cell { column, row }) }

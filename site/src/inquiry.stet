@@ -1,0 +1,148 @@
+// Rules out a placement by asking what it would leave for the other chimneys.
+import ./fall { Fall, Loads, all_falls }
+import ./flaw { Flaw, completes, plain_flaw }
+import ./grid { Cell }
+import ./yard { Plan, Yard, is_answer, rubble_on }
+
+// For each chimney, the falls that it might still have had.
+type Options = List<List<Fall>>
+
+spec fn is_among(falls: [Fall], options: [List<Fall>]) -> Bool {
+  falls.size == options.size and (every i in 0..falls.size { options[i].has(falls[i]) })
+}
+
+// Whether no answer that builds on `known` has the chimney fall this way.
+pub spec fn is_impossible(yard: Yard, known: [Fall?], chimney: Int, fall: Fall) -> Bool {
+  every falls: List<Fall> {
+    if completes(yard, known, falls) { falls.get(chimney) != some(fall) }
+  }
+}
+
+pub type Inquiry {
+  pub readonly yard: Yard,
+  pub readonly known: Plan,
+  pub readonly options: Options,
+}
+  claim @known.size == @yard.heights.size and @options.size == @known.size
+  claim every falls: List<Fall> {
+    if completes(@yard, @known, falls) { is_among(falls, @options) }
+  }
+
+pub fn Inquiry.new(yard: Yard, known: [Fall?]) -> Inquiry {
+  require known.size == yard.heights.size
+  claim result.yard == yard and result.known == known
+
+  options = List.filled_by(known.size, chimney => options_for(yard, known, chimney))
+  Inquiry { yard, known, options }
+}
+
+fn options_for(yard: Yard, known: [Fall?], chimney: Int) -> List<Fall> {
+  require known.size == yard.heights.size and 0 <= chimney < known.size
+  claim every falls: List<Fall> {
+    if completes(yard, known, falls) { result.has(falls[chimney]) }
+  }
+
+  if known[chimney] is some(placed) { return [placed] }
+  prove every falls: List<Fall> {
+    if completes(yard, known, falls) { plain_flaw(yard, known, falls[chimney]) is none }
+  } by {
+    if completes(yard, known, falls) { flaw.answers_look_sound(yard, known, falls, chimney) }
+  }
+
+  all_falls(yard.side, yard.heights[chimney]).filter(fall => plain_flaw(yard, known, fall) is none)
+}
+
+// Looks for a reason that a chimney, which isn't yet known, can't have fallen this way.
+pub fn Inquiry.flaw_in(self, chimney: Int, fall: Fall) -> Flaw? {
+  require 0 <= chimney < @known.size and @known[chimney] is none
+  claim if result is not none { is_impossible(@yard, @known, chimney, fall) }
+
+  prove every falls: List<Fall> {
+    if completes(@yard, @known, falls) { plain_flaw(@yard, @known, falls[chimney]) is none }
+  } by {
+    if completes(@yard, @known, falls) { flaw.answers_look_sound(@yard, @known, falls, chimney) }
+  }
+
+  if plain_flaw(@yard, @known, fall) is some(found) { return found }
+  shortage(@yard, @options_after(chimney, fall))
+}
+
+// The options that would be left if the chimney fell this way.
+fn Inquiry.options_after(self, chimney: Int, fall: Fall) -> Options {
+  require 0 <= chimney < @known.size and @known[chimney] is none
+  claim every falls: List<Fall> {
+    if completes(@yard, @known, falls) and falls[chimney] == fall { is_among(falls, result) }
+  }
+
+  var supposed = @known
+  supposed[chimney] = fall
+  List.filled_by(@options.size, other => narrowed(@yard, supposed, fall, other, @options[other]))
+}
+
+// Drops the options that can't lie beside `latest`, which has just been added to `known`.
+fn narrowed(yard: Yard, known: [Fall?], latest: Fall, chimney: Int, options: [Fall]) -> List<Fall> {
+  require 0 <= chimney < known.size
+  proved require known.has(some(latest))
+  claim every falls: List<Fall> {
+    if completes(yard, known, falls) and options.has(falls[chimney]) { result.has(falls[chimney]) }
+  }
+
+  if known[chimney] is some(placed) { return [placed] }
+  prove every falls: List<Fall> {
+    if completes(yard, known, falls) {
+      every measure in yard.measures {
+        falls[chimney].loads_on(measure.cell) + rubble_on(known, measure.cell) <= measure.total
+      }
+    }
+  } by {
+    if completes(yard, known, falls) { flaw.no_overload(yard, known, falls, chimney) }
+  }
+
+  touched = yard.measures.filter(measure => latest.loads_on(measure.cell) > 0)
+  spare = touched.map(measure => (measure.cell, measure.total - rubble_on(known, measure.cell)))
+  options.filter(option => {
+    option.is_clear_of(latest) and spare.all(((cell, loads)) => option.loads_on(cell) <= loads)
+  })
+}
+
+// Finds a chimney with nowhere to go, or a measurement that the options are too light to reach.
+fn shortage(yard: Yard, options: [List<Fall>]) -> Flaw? {
+  claim if result is not none {
+    every falls: List<Fall> { not (is_answer(yard, falls) and is_among(falls, options)) }
+  }
+
+  if options.find_where(falls => falls.is_empty()) is some(chimney) { return :crowds_out(chimney) }
+  for measure in yard.measures {
+    most = options.sum(falls => heaviest(falls, measure.cell))
+    if most < measure.total {
+      prove every falls: List<Fall> {
+        if is_among(falls, options) { falls.sum(fall => fall.loads_on(measure.cell)) <= most }
+      } by {
+        if is_among(falls, options) { heaviest_is_enough(falls, options, measure.cell) }
+      }
+
+      return :starves(measure, most)
+    }
+  }
+
+  none
+}
+
+// The most that any one of these falls leaves on a square.
+fn heaviest(falls: [Fall], cell: Cell) -> Loads {
+  claim every fall in falls { fall.loads_on(cell) <= result }
+
+  var most: Loads = 0
+  for fall in falls { most = max(most, fall.loads_on(cell)) }
+  most
+}
+
+proof fn heaviest_is_enough(falls: [Fall], options: [List<Fall>], cell: Cell) {
+  require is_among(falls, options)
+  claim falls.sum(fall => fall.loads_on(cell))
+    <= options.sum(some_falls => heaviest(some_falls, cell))
+
+  if falls.size > 0 {
+    heaviest_is_enough(falls[..falls.size - 1], options[..options.size - 1], cell)
+  }
+}
