@@ -1,0 +1,34 @@
+import ./deduction { next_deduction }
+
+expect LevelNumber.of(levels.size) is not none and LevelNumber.of(levels.size + 1) is none
+
+test "a code names the works that it came from" (number: LevelNumber, scale: Scale, seed: Seed) {
+  date = time.Date.parse("2027-01-08") else panic("that's a date")
+  for works in [Works.numbered(number), :fresh(scale, seed), :daily(date)] {
+    expect from_code(works.code()) == some(works)
+  }
+}
+
+test "a code that names no works isn't read" {
+  expect from_code(each("", "0", "13", "huge-5", "small-", "small--1", "2027-02-30")) is none
+}
+
+test "every numbered yard has a next hint, whichever of its chimneys are already right" {
+  puzzle = level_puzzle(each(1..=12))
+  count = puzzle.answer.size
+
+  // Each bit of `chosen` says whether a chimney is known. With them all, there's nothing to hint.
+  for chosen in 0..(1 << count) - 1 {
+    known =
+      List.filled_by(count, i => if (chosen >> i) & 1 == 1 { some(puzzle.answer[i]) } else { none })
+    expect next_deduction(puzzle.yard, known) is not none
+  }
+}
+
+test "a yard is made up at each scale, with a different height for each chimney" {
+  scale = each(Scale.small, :medium, :large)
+  yard = Works.fresh(scale, 2027).puzzle().yard
+  expect yard.side == recipe(scale).side and Set.of(yard.heights).size == yard.heights.size
+}
+
+expect levels.all(level => Set.of(level.heights).size == level.heights.size)
