@@ -1,6 +1,7 @@
 // Small yards and shorthand that the tests share.
 import ./fall { Fall, Height }
 import ./grid { Cell, Heading }
+import ./puzzle { Puzzle, solve }
 import ./yard { Yard }
 
 pub fn cell(name: Str) -> Cell {
@@ -29,3 +30,5 @@ pub fn crossing() -> Yard {
 }
 
 pub fn crossing_answer() -> List<Fall> { [fall_of(3, "C1", :south), fall_of(4, "A3", :east)] }
+
+pub fn crossing_puzzle() -> Puzzle { solve(crossing()) else panic("the sample can't be solved") }

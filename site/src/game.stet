@@ -1,0 +1,121 @@
+// A puzzle and the player's plan for it. No move can put the plan outside the rules.
+import ./fall { Fall }
+import ./flaw { completes }
+import ./grid { Cell }
+import ./puzzle { Puzzle }
+import ./yard { Measure, Plan, is_answer, rubble_on }
+
+pub type Refusal = unlisted | leaves_map | hits_shed(shed: Cell) | clashes(other: Fall) | fixed
+pub type Standing = short | exact | over
+
+pub type Game {
+  pub readonly puzzle: Puzzle,
+  pub readonly plan: Plan,
+  pub readonly is_fixed: List<Bool>,
+}
+  // Each listed chimney has one slot, so none can be used twice.
+  claim @plan.size == @puzzle.yard.heights.size and @is_fixed.size == @plan.size
+  claim every i, placed in @plan {
+    if placed is some(fall) { fall.height == @puzzle.yard.heights[i] }
+  }
+  // No fall leaves the map, or touches a shed or another base.
+  claim every placed in @plan {
+    if placed is some(fall) { @puzzle.yard.has_room_for(fall) }
+  }
+  claim every i, placed in @plan {
+    every j, other in @plan {
+      if i != j and placed is some(fall) and other is some(rival) { not fall.touches(rival.base) }
+    }
+  }
+  // A fixed chimney is where it really fell.
+  claim every i, placed in @plan {
+    if @is_fixed[i] { placed == some(@puzzle.answer[i]) }
+  }
+
+pub fn Game.new(puzzle: Puzzle) -> Game {
+  claim result.puzzle == puzzle and result.plan.all(placed => placed is none)
+
+  Game { puzzle, plan: puzzle.yard.empty_plan(), is_fixed: puzzle.yard.heights.map(_ => false) }
+}
+
+pub fn Game.chimney_on(self, cell: Cell) -> Int? {
+  @plan.find_where(placed => placed is some(fall) and fall.base == cell)
+}
+
+// Whether a new fall takes this chimney's place: it's the same chimney, or is on the same base.
+fn Game.gives_way(self, chimney: Int, to: Fall) -> Bool {
+  not @is_fixed[chimney]
+    and @plan[chimney] is some(fall)
+    and (fall.height == to.height or fall.base == to.base)
+}
+
+// Says why a fall can't be added to the plan, if it can't.
+pub fn Game.refusal(self, fall: Fall) -> Refusal? {
+  // A player who has made no mistake is never stopped from laying a chimney where it really fell.
+  claim if @puzzle.yard.heights.find(fall.height) is some(i)
+      and fall == @puzzle.answer[i]
+      and not @is_fixed[i]
+      and completes(@puzzle.yard, @plan, @puzzle.answer) {
+    result is none
+  }
+
+  chimney = @puzzle.yard.heights.find(fall.height) else return :unlisted
+  if @is_fixed[chimney] { return :fixed }
+  if not fall.is_within(@puzzle.yard.side) { return :leaves_map }
+  if @puzzle.yard.shed_under(fall) is some(shed) { return :hits_shed(shed) }
+  for i, placed in @plan {
+    if placed is some(other) and not @gives_way(i, fall) and not fall.is_clear_of(other) {
+      return :clashes(other)
+    }
+  }
+
+  none
+}
+
+// Lays the chimney of the fall's height there, even if it has to be moved from somewhere else.
+pub fn Game.place(edit self, fall: Fall) {
+  claim succeeds == ((old self).refusal(fall) is none)
+  claim if fails { identical(self, old self) } else { @plan.has(some(fall)) }
+  claim @puzzle == old @puzzle and @is_fixed == old @is_fixed
+  claim every i, placed in old @plan {
+    if placed is some(other) and other.height != fall.height and other.base != fall.base {
+      @plan[i] == placed
+    }
+  }
+
+  if @refusal(fall) is some(reason) { fail reason }
+  chimney = @puzzle.yard.heights.find(fall.height) else fail Refusal.unlisted
+  var plan: Plan =
+    List.filled_by(@plan.size, i => if @gives_way(i, fall) { none } else { @plan[i] })
+  plan[chimney] = fall
+  @plan = plan
+}
+
+// Takes a chimney off the map, unless a hint has fixed it.
+pub fn Game.lift(edit self, chimney: Int) {
+  require 0 <= chimney < @plan.size
+  claim fails == old @is_fixed[chimney]
+  claim if fails {
+    identical(self, old self)
+  } else {
+    @plan == (old @plan).with_item_at(chimney, none)
+  }
+
+  if @is_fixed[chimney] { fail Refusal.fixed }
+  @plan[chimney] = none
+}
+
+pub fn Game.falls(self) -> List<Fall> { @plan.filter_map(placed => placed) }
+
+pub fn Game.standing(self, measure: Measure) -> Standing {
+  rubble = rubble_on(@plan, measure.cell)
+  if rubble < measure.total { :short } else if rubble == measure.total { :exact } else { :over }
+}
+
+pub fn Game.is_solved(self) -> Bool {
+  claim result == (any falls: List<Fall> {
+    is_answer(@puzzle.yard, falls) and (every i, placed in @plan { placed == some(falls[i]) })
+  })
+
+  @plan == @puzzle.answer.map(fall => some(fall))
+}

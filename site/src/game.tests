@@ -1,0 +1,49 @@
+import ./samples { cell, crossing_answer, crossing_puzzle, fall_of }
+
+fn standings(game: Game) -> List<Standing> {
+  game.puzzle.yard.measures.map(it => game.standing(it))
+}
+
+test "the game is solved once every chimney is right, and not before" {
+  var game = Game(crossing_puzzle())
+  expect standings(game) == [:short, :short, :short, :short, :exact]
+  game.place(crossing_answer()[1])
+  expect standings(game) == [:short, :exact, :short, :exact, :exact] and not game.is_solved()
+  game.place(crossing_answer()[0])
+  expect standings(game).all(it => it == :exact) and game.is_solved()
+  game.lift(0)
+  expect game.falls() == [crossing_answer()[1]] and not game.is_solved()
+}
+
+test "a fall that breaks a rule is refused" {
+  var game = Game(crossing_puzzle())
+  long = fall_of(4, "A3", :east)
+  game.place(long)
+  expect game.place(fall_of(5, "A1", :east)) fails Refusal.unlisted
+  expect game.place(fall_of(3, "C1", :north)) fails Refusal.leaves_map
+  expect game.refusal(fall_of(3, "B1", :east)) == some(:hits_shed(cell("E1")))
+  expect game.refusal(fall_of(3, "A1", :south)) == some(:clashes(long))
+  expect game.refusal(fall_of(3, "E3", :west)) == some(:clashes(long))
+  expect game.falls() == [long]
+}
+
+test "a fall that only spoils a measurement is allowed, so that the player can see why it's wrong" {
+  var game = Game(crossing_puzzle())
+  game.place(fall_of(3, "D5", :west))
+  expect standings(game).last() == some(:over)
+}
+
+test "placing a chimney again moves it, even across its own old base" {
+  var game = Game(crossing_puzzle())
+  game.place(fall_of(4, "A3", :east))
+  game.place(fall_of(4, "E3", :west))
+  expect game.falls() == [fall_of(4, "E3", :west)]
+}
+
+test "a chimney that's placed on another's base replaces it" {
+  var game = Game(crossing_puzzle())
+  game.place(fall_of(4, "A3", :east))
+  game.place(fall_of(3, "A3", :east))
+  expect game.plan == [some(fall_of(3, "A3", :east)), none]
+  expect game.chimney_on(cell("A3")) == 0 and game.chimney_on(cell("B3")) is none
+}
