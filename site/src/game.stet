@@ -1,7 +1,9 @@
 // A puzzle and the player's plan for it. No move can put the plan outside the rules.
+import ./deduction { Deduction, next_deduction }
 import ./fall { Fall }
 import ./flaw { completes }
 import ./grid { Cell }
+import ./lesson { Lesson }
 import ./puzzle { Puzzle }
 import ./yard { Measure, Plan, is_answer, rubble_on }
 
@@ -118,4 +120,68 @@ pub fn Game.is_solved(self) -> Bool {
   })
 
   @plan == @puzzle.answer.map(fall => some(fall))
+}
+
+// Starts a hint about a chimney that isn't yet right. Its argument builds on those that are.
+pub fn Game.hint(self) -> Lesson? {
+  claim if result is some(lesson) {
+    found = lesson.deduction
+    lesson.page == 0
+      and @can_rely_on(found)
+      and found.fall == @puzzle.answer[found.chimney]
+      and @plan[found.chimney] != some(found.fall)
+  }
+
+  right: Plan = List.filled_by(@plan.size, i => if @plan[i] == some(@puzzle.answer[i]) {
+    @plan[i]
+  } else {
+    none
+  })
+
+  prove completes(@puzzle.yard, right, @puzzle.answer)
+  Lesson(try next_deduction(@puzzle.yard, right))
+}
+
+// Whether a deduction is about this yard, and takes nothing for granted that isn't true.
+fn Game.can_rely_on(self, found: Deduction) -> Bool {
+  found.yard == @puzzle.yard
+    and List
+      .filled_by(@plan.size, i => i)
+      .all(i => found.known[i] is none or found.known[i] == some(@puzzle.answer[i]))
+}
+
+// Fixes a hint's chimney once the hint has been shown to its end, and lifts any that's in its way.
+pub fn Game.fix(edit self, lesson: Lesson) -> Bool {
+  spec chimney = lesson.deduction.chimney
+  claim result == (lesson.is_concluded() and (old self).can_rely_on(lesson.deduction))
+  claim if not result { identical(self, old self) }
+  claim if result {
+    @is_fixed == (old @is_fixed).with_item_at(chimney, true)
+      and @plan[chimney] == some(lesson.deduction.fall)
+  }
+
+  // A hint never takes away a chimney that the player had right.
+  claim every i, placed in old @plan {
+    if placed == some(@puzzle.answer[i]) { @plan[i] == placed }
+  }
+
+  if not lesson.is_concluded() or not @can_rely_on(lesson.deduction) { return false }
+  prove completes(@puzzle.yard, lesson.deduction.known, @puzzle.answer)
+  @settle(lesson.deduction.chimney)
+  true
+}
+
+fn Game.settle(edit self, chimney: Int) {
+  require 0 <= chimney < @plan.size
+
+  fall = @puzzle.answer[chimney]
+  var plan: Plan = @plan.map(placed => if placed is some(other) and fall.is_clear_of(other) {
+    placed
+  } else {
+    none
+  })
+
+  plan[chimney] = fall
+  @plan = plan
+  @is_fixed[chimney] = true
 }

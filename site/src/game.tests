@@ -47,3 +47,49 @@ test "a chimney that's placed on another's base replaces it" {
   expect game.plan == [some(fall_of(3, "A3", :east)), none]
   expect game.chimney_on(cell("A3")) == 0 and game.chimney_on(cell("B3")) is none
 }
+
+fn read_hint(game: Game) -> Lesson {
+  var lesson = game.hint() else panic("there's no hint")
+  while not lesson.is_concluded() { lesson.go_on() }
+  lesson
+}
+
+test "a hint fixes nothing until it has been shown to its end" {
+  var game = Game(crossing_puzzle())
+  var lesson = game.hint() else panic("there's no hint")
+  while not lesson.is_concluded() {
+    expect not game.fix(lesson) and game.falls().is_empty()
+    lesson.go_on()
+  }
+
+  expect game.fix(lesson) and game.falls() == [lesson.deduction.fall]
+}
+
+test "a fixed chimney can't be lifted, moved or replaced" {
+  var game = Game(crossing_puzzle())
+  long = crossing_answer()[1]
+  expect game.fix(read_hint(game)) and game.is_fixed == [false, true]
+  expect game.lift(1) fails Refusal.fixed
+  expect game.place(fall_of(4, "E3", :west)) fails Refusal.fixed
+  expect game.refusal(fall_of(3, "A3", :east)) == some(:clashes(long))
+}
+
+test "a hint lifts a wrong chimney that's in its way" {
+  var game = Game(crossing_puzzle())
+  game.place(fall_of(3, "A1", :south))
+  expect game.fix(read_hint(game)) and game.falls() == [crossing_answer()[1]]
+}
+
+test "hints finish the game from any plan" (moves: List<(u8, u8)>) {
+  var game = Game(crossing_puzzle())
+  for (chimney, choice) in moves {
+    roomy = fall.all_falls(5, 3 + Int(chimney) % 2).filter(it => game.refusal(it) is none)
+    if not roomy.is_empty() { game.place(roomy[choice % roomy.size]) }
+  }
+
+  for _ in 0..2 {
+    if not game.is_solved() { expect game.fix(read_hint(game)) }
+  }
+
+  expect game.is_solved() and game.hint() is none
+}
