@@ -44,7 +44,7 @@ aside { display: grid; gap: 1rem }
   box-shadow: 0 10px 30px -12px rgb(51 38 31 / 0.55);
 }
 
-canvas { display: block; width: 100%; aspect-ratio: 1 }
+canvas { display: block; width: 100%; aspect-ratio: 1; cursor: crosshair; touch-action: none; user-select: none }
 
 @media (max-width: 52rem) {
   .page { width: auto; max-width: 38rem; padding: 0.75rem }

@@ -10,6 +10,7 @@ view Page() {
       <div class="stage"><Board/></div>
       <aside>
         <h2>{play.works.title()}</h2>
+        <p class="message" role="status">{play.message}</p>
       </aside>
     </main>
   </div>

@@ -1,11 +1,11 @@
-import test_tabs { css, open_tab }
-import ./page { Desk }
+import test_tabs { css }
+import ./page { first_yard }
 import ./grid
 
 with test_tabs
 
 test "the first yard is drawn with its markers and its sheds" {
-  desk = Desk { tab: open_tab("/"), side: 5 }
+  desk = first_yard()
   expect desk.tab.texts(css("h2")) == ["1. Potter's Corner"]
   cells = grid.all_cells(5).map(cell => cell.name())
   expect cells.filter(name => desk.marker(name) == "short") == ["B3", "A4", "B4", "C4"]

@@ -66,6 +66,11 @@ pub fn Fall.is_clear_of(self, other: Fall) -> Bool {
   @base != other.base and @loads_on(other.base) == 0 and other.loads_on(@base) == 0
 }
 
+// Of two falls that aren't clear of each other, the base that gets hit.
+pub fn Fall.base_struck(self, other: Fall) -> Cell {
+  if @touches(other.base) { other.base } else { @base }
+}
+
 // Every way that a chimney could fall from a square of the map, even if it would leave the map.
 pub fn all_falls(side: Side, height: Height) -> List<Fall> {
   claim every fall: Fall {

@@ -1,5 +1,6 @@
 // How the page tests find squares on the canvas, and read what's drawn there.
-import test_tabs { BrowserTab, css }
+import test_tabs { BrowserTab, css, open_tab }
+import ./fall { Height }
 import ./picture/colors { Color }
 import ./samples { cell }
 
@@ -27,3 +28,54 @@ pub fn Desk.marker(self, name: Str) -> Text {
   if face == colors.good { return "exact" }
   if face == colors.bad { "over" } else { "none" }
 }
+
+pub fn Desk.point_at(self, name: Str) {
+  (x, y) = @pixel(name)
+  @tab.point_at(board(), x, y)
+}
+
+pub fn Desk.click(self, name: Str) {
+  @point_at(name)
+  @tab.pointer_down()
+  @tab.pointer_up()
+}
+
+// Drags from one square to another, and doesn't let go.
+pub fn Desk.stretch(self, from: Str, to: Str) {
+  @point_at(from)
+  @tab.pointer_down()
+  @point_at(to)
+}
+
+pub fn Desk.drag(self, from: Str, to: Str) {
+  @stretch(from, to)
+  @tab.pointer_up()
+}
+
+pub fn Desk.message(self) -> Text { @tab.texts(css(".message")).join("") }
+
+// The height of the chimney whose base is drawn on a square, as told by its paint.
+pub fn Desk.base(self, name: Str) -> Int? {
+  paint = @color(name, east: -0.33, south: 0.1)
+  heights: List<Height> = [3, 4, 5, 6, 7, 8, 9]
+  Int(try heights.first_where(height => colors.paint_for(height) == paint))
+}
+
+// Counts the bricks drawn on a square, of which there may be up to four.
+pub fn Desk.bricks(self, name: Str) -> Int {
+  if @color(name) == colors.brick { return 1 }
+  is_brick = [(0.125, 0.0), (0.0, -0.08), (0.125, -0.08)].map(
+    ((east, south)) => @color(name, east: east, south: south) == colors.brick
+  )
+  if is_brick[0] { 2 } else if is_brick[1] { 3 } else if is_brick[2] { 4 } else { 0 }
+}
+
+// The first yard. Its answer is that the 3 fell south from B2, and the 4 fell west from E4.
+//
+//       A B C D E
+//     1 0 . . . .
+//     2 . . . # .
+//     3 # 3 . . .
+//     4 1 4 2 . .
+//     5 . . # . 0
+pub fn first_yard() -> Desk { Desk { tab: open_tab("/"), side: 5 } }

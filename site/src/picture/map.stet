@@ -1,21 +1,74 @@
 // The yard from above, as it looks while it's being solved.
 import browser
+import ../fall { Fall }
+import ../gesture { Aim }
+import ../grid { Cell }
 import ../yard { Plan, Yard, rubble_on }
 import ./brush { Brush }
+import ./chalk
+import ./colors { paint_for }
 import ./markers { draw_marker }
 import ./scenery
-import ./space { center_of, map_camera }
+import ./space { Point, center_of, map_camera }
 
-pub data MapPicture { yard: Yard, plan: Plan }
+pub data MapPicture {
+  yard: Yard,
+  plan: Plan,
+  // A base that has been chosen, and the falls that could be made from it.
+  anchor: Cell? = none,
+  targets: List<Fall> = [],
+  // A line where no chimney can lie, and the square that's to blame.
+  wrong: Aim? = none,
+  culprit: Cell? = none,
+  cursor: Cell? = none,
+}
 
 pub fn MapPicture.draw(self, pen: CanvasRenderingContext2D) {
   brush = Brush { pen, camera: map_camera(@yard.side) }
   sheds = @yard.sheds.sorted_by(cell => cell.row).flat_map(scenery.shed)
   scenery.draw_ground(brush, sheds)
   for solid in sheds { solid.draw(brush) }
+  brush.on_ground(() => @draw_plan(brush))
+  @draw_markers(brush)
+  brush.on_ground(() => @draw_pointers(brush))
+}
+
+fn MapPicture.falls(self) -> List<Fall> { @plan.filter_map(placed => placed) }
+
+fn MapPicture.draw_plan(self, brush: Brush) {
+  for fall in @falls() { chalk.draw_fall(brush, fall) }
+  if @wrong is some(line) {
+    // A line that's too short for any chimney is most likely on its way to being longer.
+    color = if line.fall() is none { colors.soil } else { colors.bad }
+    chalk.draw_dashes(brush, line, color)
+    chalk.draw_base(brush, line.base, color, "{line.length}")
+  } else if @anchor is some(base) {
+    chalk.draw_base(brush, base, colors.soil, "?")
+  }
+
+  for fall in @falls() {
+    chalk.draw_base(brush, fall.base, paint_for(fall.height), "{fall.height}")
+  }
+
+  for cell in grid.all_cells(@yard.side) {
+    if @yard.measures.any(measure => measure.cell == cell) { continue }
+    chalk.draw_loads(brush, cell, rubble_on(@plan, cell))
+  }
+}
+
+fn MapPicture.draw_markers(self, brush: Brush) {
   for measure in @yard.measures {
-    brush.facing(center_of(measure.cell), 1.0, () => {
+    // A marker shrinks into the corner of its square to make way for a base.
+    is_on_base = @falls().any(fall => fall.base == measure.cell)
+    (nudge, size) = if is_on_base { (0.3, 0.6) } else { (0.0, 1.0) }
+    brush.facing(center_of(measure.cell).plus(Point { x: nudge, y: nudge }), size, () => {
       draw_marker(brush, measure.total, rubble_on(@plan, measure.cell))
     })
   }
+}
+
+fn MapPicture.draw_pointers(self, brush: Brush) {
+  for fall in @targets { chalk.draw_target(brush, fall) }
+  if @cursor is some(cell) { chalk.draw_frame(brush, cell, colors.ink, 0.03) }
+  if @culprit is some(cell) { chalk.draw_frame(brush, cell, colors.bad, 0.07) }
 }

@@ -1,0 +1,75 @@
+// The move that the player is in the middle of. A fall is either dragged from its base to its tip,
+// or made by choosing one and then the other.
+import ./gesture { Aim, aim_at, are_in_line }
+import ./grid { Cell }
+import ./play
+
+data Press { pointer: Int, from: Cell, is_drag: Bool = false }
+
+var press: Press? = none
+
+// The base that has been chosen, and is waiting for its tip.
+pub var anchor: Cell? = none
+pub var cursor: Cell? = none
+
+pub live aim = current_aim()
+pub live is_pressing = @press is not none
+
+fn current_aim() -> Aim? {
+  target = try @cursor
+  if @press is some(held) and held.is_drag { return aim_at(held.from, target) }
+  base = try @anchor
+  if are_in_line(base, target) { aim_at(base, target) } else { none }
+}
+
+pub fn let_go() {
+  @press = none
+  @anchor = none
+}
+
+// A second finger is ignored until the first is lifted.
+fn is_another(pointer: Int) -> Bool { @press is some(held) and held.pointer != pointer }
+
+pub fn press_on(pointer: Int, cell: Cell?) {
+  if is_another(pointer) { return }
+  @cursor = cell
+  if cell is some(from) { @press = Press { pointer, from } } else { let_go() }
+}
+
+pub fn move_to(pointer: Int, cell: Cell?) {
+  if is_another(pointer) { return }
+  @cursor = cell
+  if edit @press is some(held) and cell != some(held.from) {
+    held.is_drag = true
+    @anchor = none
+  }
+}
+
+pub fn release(pointer: Int) {
+  if is_another(pointer) { return }
+  dragged = @aim
+  held = @press.take() else return
+  if not held.is_drag { choose(held.from) } else if dragged is some(line) { play.lay(line) }
+}
+
+pub fn leave() {
+  if @press is none { @cursor = none }
+}
+
+pub fn choose(cell: Cell) {
+  if @anchor is some(base) and are_in_line(base, cell) {
+    line = aim_at(base, cell) else return let_go()
+    if play.lay(line) { let_go() }
+    return
+  }
+
+  @anchor = none
+  if play.game.chimney_on(cell) is some(chimney) {
+    play.lift(chimney)
+  } else if play.yard.sheds.has(cell) {
+    play.tell("No chimney stood on a shed.")
+  } else {
+    @anchor = cell
+    play.tell("If a chimney stood on {cell.name()}, where did its tip land?")
+  }
+}

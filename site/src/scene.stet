@@ -1,0 +1,48 @@
+// Chooses what the canvas shows.
+import ./fall { Fall }
+import ./game { Refusal }
+import ./gesture { Aim }
+import ./grid { Cell, Heading }
+import ./hand
+import ./picture/map { MapPicture }
+import ./play
+
+pub live picture = plan_picture()
+
+// The plan, as it would be if the move in hand were finished now.
+fn plan_picture() -> MapPicture {
+  var map = MapPicture {
+    yard: play.yard,
+    plan: play.game.plan,
+    anchor: hand.anchor,
+    targets: falls_from(hand.anchor),
+    cursor: hand.cursor,
+  }
+
+  aim = hand.aim else return map
+  if play.refusal_of(aim) is some(reason) {
+    map.wrong = aim
+    map.culprit = culprit_of(aim, reason)
+  } else if aim.fall() is some(fall) {
+    var preview = copy play.game
+    preview.place(fall) catch _ { panic("a fall with no refusal was refused") }
+    map.plan = preview.plan
+  }
+
+  map
+}
+
+fn falls_from(anchor: Cell?) -> List<Fall> {
+  base = anchor else return []
+  play.yard.heights
+    .flat_map(height => Heading.all.map(heading => Fall { base, heading, height }))
+    .filter(fall => play.game.refusal(fall) is none)
+}
+
+fn culprit_of(aim: Aim, reason: Refusal) -> Cell? {
+  match reason {
+    :hits_shed(shed) => shed
+    :clashes(other) => (try aim.fall()).base_struck(other)
+    :unlisted | :leaves_map | :fixed => none
+  }
+}

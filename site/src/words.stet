@@ -1,0 +1,33 @@
+// What the page says about falls and plans. A chimney is named by its height, as in "the 5".
+import ./fall { Fall }
+import ./game { Game, Refusal }
+
+pub fn course(fall: Fall) -> Text { "{fall.heading.name} from {fall.base.name()}" }
+
+pub fn refused(height: Int, reason: Refusal) -> Text {
+  match reason {
+    :unlisted => "No chimney here is {height.with_noun("square", "squares")} tall."
+    :leaves_map => "The {height} would run off the map."
+    :hits_shed(shed) => "The {height} would hit the shed at {shed.name()}."
+    :clashes(other) =>
+      "The {height} and the {other.height} can’t lie like that: no fall touches a base."
+    :fixed => "A hint has fixed the {height}, so it stays where it is."
+  }
+}
+
+pub fn laid(game: Game, fall: Fall) -> Text {
+  news = "The {fall.height} lies {course(fall)}."
+  if trouble(game) is some(problem) { "{news} {problem}" } else { news }
+}
+
+// A marker that's short is no trouble until there's no chimney left to add to it.
+fn trouble(game: Game) -> Text? {
+  measures = game.puzzle.yard.measures
+  if measures.first_where(it => game.standing(it) == :over) is some(measure) {
+    return "There’s too much rubble on {measure.cell.name()}."
+  }
+
+  if game.falls().size < game.plan.size { return none }
+  measure = try measures.first_where(it => game.standing(it) == :short)
+  "Every chimney is down, but there’s too little rubble on {measure.cell.name()}."
+}
