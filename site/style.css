@@ -35,7 +35,25 @@ main {
   align-items: start;
 }
 
-aside { display: grid; gap: 1rem }
+aside { display: grid; grid-template-columns: minmax(0, 1fr); gap: 1rem }
+
+aside p { margin: 0 }
+
+.tally {
+  display: flex;
+  justify-content: space-between;
+  margin-top: -0.5rem;
+  color: var(--muted-foreground);
+  font-size: 0.85rem;
+}
+
+/* It has room for its longest sentence, so that the buttons below it stay put. */
+.message { min-height: 3lh; font-size: 1rem; line-height: 1.35 }
+
+.tools { display: flex; gap: 0.5rem }
+.tools .primary { flex: 1 }
+
+.stage:has(:focus-visible) { outline: 3px solid var(--ring); outline-offset: 2px }
 
 .stage {
   overflow: hidden;
@@ -44,7 +62,7 @@ aside { display: grid; gap: 1rem }
   box-shadow: 0 10px 30px -12px rgb(51 38 31 / 0.55);
 }
 
-canvas { display: block; width: 100%; aspect-ratio: 1; cursor: crosshair; touch-action: none; user-select: none }
+canvas { display: block; width: 100%; aspect-ratio: 1; cursor: crosshair; touch-action: none; user-select: none; outline: none }
 
 @media (max-width: 52rem) {
   .page { width: auto; max-width: 38rem; padding: 0.75rem }

@@ -1,8 +1,14 @@
+import widgets/shortcuts
+import widgets/tooltips
 import ./board { Board }
+import ./commands { commands, run }
+import ./panel { Panel }
 import ./play
 
 view Page() {
-  <div class="page">
+  var listener = shortcuts.Listener()
+
+  <div class="page" on.keydown={if @listener.press(event, commands) is some(order) { run(order) }}>
     <header>
       <h1>"Where the Chimneys Fell"</h1>
     </header>
@@ -10,8 +16,9 @@ view Page() {
       <div class="stage"><Board/></div>
       <aside>
         <h2>{play.works.title()}</h2>
-        <p class="message" role="status">{play.message}</p>
+        <Panel/>
       </aside>
     </main>
+    <tooltips.Tooltips/>
   </div>
 }

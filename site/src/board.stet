@@ -1,10 +1,11 @@
-// The canvas, and the pointer on it.
+// The canvas, and the pointer and the keys on it.
 import browser
 import ./grid { Cell }
 import ./hand
 import ./picture/space { canvas_size, map_point }
 import ./play
 import ./scene
+import ./words
 
 pub view Board() {
   var canvas: HTMLCanvasElement? = none
@@ -28,8 +29,10 @@ pub view Board() {
 
   <canvas
     id="board"
-    role="img"
-    aria-label="Map of the yard"
+    role="application"
+    tabindex="0"
+    aria-label="Map of the yard. Move with the arrow keys, and press Enter on a base and then on its tip."
+    on.keydown={press_key(event)}
     on.mount={watch(element)}
     on.pointerdown={if event.button == 0 { hand.press_on(event.id, cell_under(event)) }}
     on.pointermove={hand.move_to(event.id, cell_under(event))}
@@ -43,6 +46,23 @@ pub view Board() {
     }
     on.pointerleave={hand.leave()}
   ></canvas>
+  <p id="square" class="sr-only" aria-live="polite">
+    if hand.cursor is some(cell) { {words.square(play.game, cell)} }
+  </p>
+}
+
+fn press_key(event: KeyEvent) {
+  if event.ctrl or event.alt or event.meta { return }
+  match event.key {
+    "ArrowUp" => hand.nudge(:north)
+    "ArrowRight" => hand.nudge(:east)
+    "ArrowDown" => hand.nudge(:south)
+    "ArrowLeft" => hand.nudge(:west)
+    "Enter" | " " => if not event.repeat and hand.cursor is some(cell) { hand.choose(cell) }
+    else => return
+  }
+
+  event.prevent_default()
 }
 
 // A drag that overshoots onto the grass still counts, but one that leaves the canvas doesn't.

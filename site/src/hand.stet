@@ -1,8 +1,9 @@
 // The move that the player is in the middle of. A fall is either dragged from its base to its tip,
 // or made by choosing one and then the other.
 import ./gesture { Aim, aim_at, are_in_line }
-import ./grid { Cell }
+import ./grid { Cell, Heading }
 import ./play
+import ./words
 
 data Press { pointer: Int, from: Cell, is_drag: Bool = false }
 
@@ -33,7 +34,7 @@ fn is_another(pointer: Int) -> Bool { @press is some(held) and held.pointer != p
 pub fn press_on(pointer: Int, cell: Cell?) {
   if is_another(pointer) { return }
   @cursor = cell
-  if cell is some(from) { @press = Press { pointer, from } } else { let_go() }
+  if cell is some(from) { @press = Press { pointer, from } } else { drop() }
 }
 
 pub fn move_to(pointer: Int, cell: Cell?) {
@@ -56,9 +57,25 @@ pub fn leave() {
   if @press is none { @cursor = none }
 }
 
+// The first arrow key only brings the cursor onto the map.
+pub fn nudge(heading: Heading) {
+  from = @cursor else {
+    @cursor = @anchor else Cell { column: 0, row: 0 }
+    return
+  }
+
+  next = grid.cell_at(from.column + heading.across, from.row + heading.down, play.yard.side)
+  @cursor = next else from
+}
+
+pub fn drop() {
+  if @anchor is not none { play.tell(words.invitation) }
+  let_go()
+}
+
 pub fn choose(cell: Cell) {
   if @anchor is some(base) and are_in_line(base, cell) {
-    line = aim_at(base, cell) else return let_go()
+    line = aim_at(base, cell) else return drop()
     if play.lay(line) { let_go() }
     return
   }

@@ -79,3 +79,12 @@ pub fn Desk.bricks(self, name: Str) -> Int {
 //     4 1 4 2 . .
 //     5 . . # . 0
 pub fn first_yard() -> Desk { Desk { tab: open_tab("/"), side: 5 } }
+
+// The chimneys' heights, each followed by where it lies.
+pub fn Desk.rack(self) -> List<Text> {
+  @tab.texts(css(".rack li")).map(text => text.words().list().join(""))
+}
+
+pub fn Desk.press(self, keys: Str) {
+  for key in keys.words() { @tab.press(key) }
+}

@@ -1,4 +1,5 @@
 // The yard that's open, and what the player has done in it.
+import extra/undo { History }
 import ./game { Game, Refusal }
 import ./gesture { Aim }
 import ./words
@@ -6,9 +7,13 @@ import ./works { Works }
 
 pub var works = Works.numbered(1)
 pub var game = Game(Works.numbered(1).puzzle())
-pub var message = "Drag from where a chimney stood to where its tip landed."
+pub var message: Text = words.invitation
+
+var history = History<Game>.new()
 
 pub live yard = @game.puzzle.yard
+pub live can_undo = @history.can_undo()
+pub live can_redo = @history.can_redo()
 
 pub fn tell(text: Str) { @message = text }
 
@@ -24,17 +29,30 @@ pub fn lay(aim: Aim) -> ignorable Bool {
   }
 
   fall = aim.fall() else return false
-  @game.place(fall)
+  @history.change(edit @game, it => it.place(fall))
   @message = words.laid(@game, fall)
   true
 }
 
 pub fn lift(chimney: Int) {
   height = @yard.heights[chimney]
-  @game.lift(chimney) catch reason {
+  @history.change(edit @game, it => it.lift(chimney)) catch reason {
     @message = words.refused(height, reason)
     return
   }
 
   @message = "The {height} is off the map again."
+}
+
+pub fn undo() {
+  if @history.undo(edit @game) { @message = "That’s undone." }
+}
+
+pub fn redo() {
+  if @history.redo(edit @game) { @message = "That’s done again." }
+}
+
+pub fn clear() {
+  @history.change(edit @game, it => it = Game(it.puzzle))
+  @message = "The map is clear. Undo brings your plan back."
 }

@@ -1,6 +1,10 @@
 // What the page says about falls and plans. A chimney is named by its height, as in "the 5".
 import ./fall { Fall }
 import ./game { Game, Refusal }
+import ./grid { Cell }
+import ./yard { rubble_on }
+
+pub const invitation = "Drag from where a chimney stood to where its tip landed."
 
 pub fn course(fall: Fall) -> Text { "{fall.heading.name} from {fall.base.name()}" }
 
@@ -30,4 +34,21 @@ fn trouble(game: Game) -> Text? {
   if game.falls().size < game.plan.size { return none }
   measure = try measures.first_where(it => game.standing(it) == :short)
   "Every chimney is down, but there’s too little rubble on {measure.cell.name()}."
+}
+
+// What's on a square, for someone who can't see the map.
+pub fn square(game: Game, cell: Cell) -> Text {
+  if game.puzzle.yard.sheds.has(cell) { return "{cell.name()}: shed" }
+  var facts = List<Text>()
+  if game.puzzle.yard.measures.first_where(it => it.cell == cell) is some(measure) {
+    facts.push("measured {measure.total}")
+  }
+
+  if game.falls().first_where(it => it.base == cell) is some(fall) {
+    facts.push("base of the {fall.height}, which fell {fall.heading.name}")
+  } else {
+    facts.push("{rubble_on(game.plan, cell).with_noun("load", "loads")} laid")
+  }
+
+  "{cell.name()}: {facts.join(", ")}"
 }

@@ -1,0 +1,38 @@
+// What's beside the map while a yard is being solved.
+import icons { Icon }
+import ./commands { run }
+import ./play
+import ./rack { Rack }
+
+pub view Panel() {
+  live measures = play.yard.measures
+  live matched = @measures.count(measure => play.game.standing(measure) == :exact)
+
+  <Rack/>
+  <p class="tally">
+    <span>"{play.game.falls().size} of {play.yard.heights.size} chimneys laid"</span>
+    <span>"{@matched} of {@measures.size} markers match"</span>
+  </p>
+  <p class="message" role="status">{play.message}</p>
+  <div class="tools">
+    <button
+      class="icon"
+      aria-label="Undo"
+      data-tip="Undo"
+      disabled={not play.can_undo}
+      on.click={run(:undo)}
+    >
+      <Icon name={icons.undo_2}/>
+    </button>
+    <button
+      class="icon"
+      aria-label="Redo"
+      data-tip="Redo"
+      disabled={not play.can_redo}
+      on.click={run(:redo)}
+    >
+      <Icon name={icons.redo_2}/>
+    </button>
+    <button disabled={play.game.falls().is_empty()} on.click={run(:clear)}>"Start over"</button>
+  </div>
+}

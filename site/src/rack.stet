@@ -1,0 +1,58 @@
+// The list of chimneys. Each one stands here until it's laid on the map.
+import icons { Icon }
+import ./fall { Fall, Height }
+import ./grid { Heading }
+import ./hand
+import ./picture/colors { paint_for }
+import ./play
+import ./words
+
+table arrow(heading: Heading) -> Str {
+  :north => "↑"
+  :east  => "→"
+  :south => "↓"
+  :west  => "←"
+}
+
+pub view Rack() {
+  <ul class="rack" aria-label="Chimneys" style.--tallest={play.yard.heights.max() else 0}>
+    for chimney, height in play.yard.heights key chimney {
+      placed = play.game.plan[chimney]
+      is_fixed = play.game.is_fixed[chimney]
+      paint = paint_for(height)
+      <li>
+        <button
+          class="plain"
+          class.down={placed is not none}
+          style.--height={height}
+          style.--paint="rgb({paint.red} {paint.green} {paint.blue})"
+          aria-label={label(height, placed, is_fixed)}
+          on.click={pick(chimney)}
+        >
+          <span class="shaft"></span>
+          <b>"{height}"</b>
+          <small>
+            if is_fixed { <Icon name={icons.lock}/> }
+            if placed is some(fall) { "{fall.base.name()}{arrow(fall.heading)}" }
+          </small>
+        </button>
+      </li>
+    }
+  </ul>
+}
+
+fn label(height: Height, placed: Fall?, is_fixed: Bool) -> Text {
+  fall = placed else return "The {height}, still to place"
+  if is_fixed {
+    "The {height}, fixed {words.course(fall)}"
+  } else {
+    "Lift the {height}, which lies {words.course(fall)}"
+  }
+}
+
+fn pick(chimney: Int) {
+  hand.let_go()
+  if play.game.plan[chimney] is not none { return play.lift(chimney) }
+  height = play.yard.heights[chimney]
+  play.tell("To lay the {height}, drag from its base to a square {height} away.")
+}
