@@ -2,8 +2,10 @@ import widgets/shortcuts
 import widgets/tooltips
 import ./board { Board }
 import ./commands { commands, run }
+import ./hint_card { HintCard }
 import ./panel { Panel }
 import ./play
+import ./tutor
 
 view Page() {
   var listener = shortcuts.Listener()
@@ -16,7 +18,7 @@ view Page() {
       <div class="stage"><Board/></div>
       <aside>
         <h2>{play.works.title()}</h2>
-        <Panel/>
+        if tutor.lesson is some(lesson) { <HintCard lesson={lesson}/> } else { <Panel/> }
       </aside>
     </main>
     <tooltips.Tooltips/>

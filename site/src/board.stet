@@ -2,9 +2,10 @@
 import browser
 import ./grid { Cell }
 import ./hand
-import ./picture/space { canvas_size, map_point }
+import ./picture/space { Point, canvas_size, map_point }
 import ./play
 import ./scene
+import ./tutor
 import ./words
 
 pub view Board() {
@@ -34,8 +35,8 @@ pub view Board() {
     aria-label="Map of the yard. Move with the arrow keys, and press Enter on a base and then on its tip."
     on.keydown={press_key(event)}
     on.mount={watch(element)}
-    on.pointerdown={if event.button == 0 { hand.press_on(event.id, cell_under(event)) }}
-    on.pointermove={hand.move_to(event.id, cell_under(event))}
+    on.pointerdown={if event.button == 0 { press(event) }}
+    on.pointermove={move(event)}
     on.pointerup={
       hand.release(event.id)
       if event.touch { hand.leave() }
@@ -51,8 +52,18 @@ pub view Board() {
   </p>
 }
 
+fn press(event: PointerEvent) {
+  if tutor.lesson is not none { return tutor.point_at(point_under(event)) }
+  hand.press_on(event.id, cell_under(event))
+}
+
+fn move(event: PointerEvent) {
+  if tutor.lesson is not none { return tutor.point_at(point_under(event)) }
+  hand.move_to(event.id, cell_under(event))
+}
+
 fn press_key(event: KeyEvent) {
-  if event.ctrl or event.alt or event.meta { return }
+  if event.ctrl or event.alt or event.meta or tutor.lesson is not none { return }
   match event.key {
     "ArrowUp" => hand.nudge(:north)
     "ArrowRight" => hand.nudge(:east)
@@ -65,12 +76,15 @@ fn press_key(event: KeyEvent) {
   event.prevent_default()
 }
 
+fn point_under(event: PointerEvent) -> Point {
+  map_point(play.yard.side, event.x / event.width, event.y / event.height)
+}
+
 // A drag that overshoots onto the grass still counts, but one that leaves the canvas doesn't.
 fn cell_under(event: PointerEvent) -> Cell? {
   side = play.yard.side
-  (across, down) = (event.x / event.width, event.y / event.height)
-  if not (0.0 <= across <= 1.0 and 0.0 <= down <= 1.0) { return none }
-  point = map_point(side, across, down)
+  if not (0.0 <= event.x <= event.width and 0.0 <= event.y <= event.height) { return none }
+  point = point_under(event)
   (low, high) = if hand.is_pressing { (0, side - 1) } else { (-1, Int(side)) }
   grid.cell_at(
     point.x.floor().to_int_clamped(low, high),

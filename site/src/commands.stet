@@ -2,21 +2,25 @@
 import widgets/shortcuts { Command }
 import ./hand
 import ./play
+import ./tutor
 
-pub type Order = undo | redo | clear | cancel
+pub type Order = undo | redo | clear | hint | cancel
 
 pub const commands: List<Command<Order>> = [
   Command { id: :undo, label: "Undo", keys: "mod+z" },
   Command { id: :redo, label: "Redo", keys: "mod+shift+z" },
+  Command { id: :hint, label: "Hint", keys: "h" },
   Command { id: :cancel, label: "Cancel", keys: "escape" },
 ]
 
 pub fn run(order: Order) {
   hand.drop()
+  if order != :hint { tutor.close() }
   match order {
     :undo => play.undo()
     :redo => play.redo()
     :clear => play.clear()
+    :hint => tutor.open()
     :cancel => return
   }
 }

@@ -6,6 +6,7 @@ import ./yard { Measure, Yard, is_answer, rubble_on }
 pub type Flaw =
   | leaves_map
   | hits_shed(shed: Cell)
+  | stands_on(measure: Measure)
   | clashes(other: Fall)
   | overloads(measure: Measure)
   | crowds_out(chimney: Int)
@@ -22,6 +23,10 @@ pub spec fn completes(yard: Yard, known: [Fall?], falls: [Fall]) -> Bool {
 pub fn plain_flaw(yard: Yard, known: [Fall?], fall: Fall) -> Flaw? {
   if not fall.is_within(yard.side) { return :leaves_map }
   if yard.shed_under(fall) is some(shed) { return :hits_shed(shed) }
+  if yard.measures.first_where(it => it.cell == fall.base and it.total > 0) is some(measure) {
+    return :stands_on(measure)
+  }
+
   for placed in known {
     if placed is some(other) and not fall.is_clear_of(other) { return :clashes(other) }
   }
@@ -42,6 +47,8 @@ pub proof fn answers_look_sound(yard: Yard, known: [Fall?], falls: [Fall], chimn
   claim plain_flaw(yard, known, falls[chimney]) is none
 
   no_overload(yard, known, falls, chimney)
+  prove every fall in falls { fall.loads_on(falls[chimney].base) == 0 }
+  prove falls.sum(fall => fall.loads_on(falls[chimney].base)) == 0
 }
 
 // The known rubble and that of one more of an answer's falls never come to more than was measured.

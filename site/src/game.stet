@@ -34,10 +34,11 @@ pub type Game {
     if @is_fixed[i] { placed == some(@puzzle.answer[i]) }
   }
 
-pub fn Game.new(puzzle: Puzzle) -> Game {
-  claim result.puzzle == puzzle and result.plan.all(placed => placed is none)
+pub fn Game.new(take puzzle: Puzzle) -> Game {
+  claim result.puzzle == old puzzle and result.plan.all(placed => placed is none)
 
-  Game { puzzle, plan: puzzle.yard.empty_plan(), is_fixed: puzzle.yard.heights.map(_ => false) }
+  plan = puzzle.yard.empty_plan()
+  Game { puzzle, is_fixed: plan.map(_ => false), plan }
 }
 
 pub fn Game.chimney_on(self, cell: Cell) -> Int? {

@@ -4,10 +4,11 @@ import ./fall { Fall }
 import ./flaw { Flaw }
 
 // The kinds of failure, from the plainest to the subtlest.
-pub type Topic = no_room | clash | too_much | too_little | crowding
+pub type Topic = no_room | buried | clash | too_much | too_little | crowding
 
 pub table topic_of(flaw: Flaw) -> Topic {
   :leaves_map or :hits_shed(_) => :no_room
+  :stands_on(_)                => :buried
   :clashes(_)                  => :clash
   :overloads(_)                => :too_much
   :starves(_, _)               => :too_little

@@ -56,7 +56,7 @@ pub fn Desk.message(self) -> Text { @tab.texts(css(".message")).join("") }
 
 // The height of the chimney whose base is drawn on a square, as told by its paint.
 pub fn Desk.base(self, name: Str) -> Int? {
-  paint = @color(name, east: -0.33, south: 0.1)
+  paint = @color(name, east: -0.345, south: 0.22)
   heights: List<Height> = [3, 4, 5, 6, 7, 8, 9]
   Int(try heights.first_where(height => colors.paint_for(height) == paint))
 }
@@ -87,4 +87,15 @@ pub fn Desk.rack(self) -> List<Text> {
 
 pub fn Desk.press(self, keys: Str) {
   for key in keys.words() { @tab.press(key) }
+}
+
+// Asks for a hint, and reads it to its last page.
+pub fn Desk.read_hint(self) {
+  @tab.click("Hint")
+  while @tab.is_visible("Rule them out") { @tab.click("Rule them out") }
+}
+
+pub fn Desk.take_hint(self) {
+  @read_hint()
+  @tab.click("Fix it there")
 }

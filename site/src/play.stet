@@ -2,6 +2,7 @@
 import extra/undo { History }
 import ./game { Game, Refusal }
 import ./gesture { Aim }
+import ./lesson { Lesson }
 import ./words
 import ./works { Works }
 
@@ -42,6 +43,13 @@ pub fn lift(chimney: Int) {
   }
 
   @message = "The {height} is off the map again."
+}
+
+pub fn fix(lesson: Lesson) {
+  before = copy @game
+  if not @game.fix(lesson) { return }
+  @history.record(before)
+  @message = words.fixed(lesson.deduction.fall, before, @game)
 }
 
 pub fn undo() {

@@ -4,10 +4,30 @@ import ./game { Refusal }
 import ./gesture { Aim }
 import ./grid { Cell, Heading }
 import ./hand
+import ./lesson { Lesson }
 import ./picture/map { MapPicture }
 import ./play
+import ./reasons
+import ./tutor
 
-pub live picture = plan_picture()
+pub live picture = if tutor.lesson is some(lesson) { hint_picture(lesson) } else { plan_picture() }
+
+fn hint_picture(lesson: Lesson) -> MapPicture {
+  found = lesson.deduction
+  var map = MapPicture {
+    yard: found.yard,
+    plan: found.known,
+    failing: tutor.failures.map(failure => failure.fall),
+    surviving: lesson.surviving(),
+  }
+
+  if lesson.is_concluded() { map.plan[found.chimney] = found.fall }
+  failure = tutor.spotlit else return map
+  map.wrong = gesture.aim_of(failure.fall)
+  map.culprit = reasons.culprit(failure)
+  if found.yard.has_room_for(failure.fall) { map.supposed = failure.fall }
+  map
+}
 
 // The plan, as it would be if the move in hand were finished now.
 fn plan_picture() -> MapPicture {

@@ -8,6 +8,14 @@ pub const invitation = "Drag from where a chimney stood to where its tip landed.
 
 pub fn course(fall: Fall) -> Text { "{fall.heading.name} from {fall.base.name()}" }
 
+pub fn names(falls: [Fall]) -> Text {
+  require not falls.is_empty()
+
+  all = falls.map(fall => "the {fall.height}")
+  last = all.size - 1
+  if last == 0 { all[0] } else { "{all[..last].join(", ")} and {all[last]}" }
+}
+
 pub fn refused(height: Int, reason: Refusal) -> Text {
   match reason {
     :unlisted => "No chimney here is {height.with_noun("square", "squares")} tall."
@@ -22,6 +30,13 @@ pub fn refused(height: Int, reason: Refusal) -> Text {
 pub fn laid(game: Game, fall: Fall) -> Text {
   news = "The {fall.height} lies {course(fall)}."
   if trouble(game) is some(problem) { "{news} {problem}" } else { news }
+}
+
+pub fn fixed(fall: Fall, before: Game, after: Game) -> Text {
+  news = "The {fall.height} is fixed {course(fall)}."
+  lifted =
+    before.falls().filter(other => other.height != fall.height and not after.falls().has(other))
+  if lifted.is_empty() { news } else { "{news} That took {names(lifted)} off the map." }
 }
 
 // A marker that's short is no trouble until there's no chimney left to add to it.

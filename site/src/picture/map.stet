@@ -4,6 +4,7 @@ import ../fall { Fall }
 import ../gesture { Aim }
 import ../grid { Cell }
 import ../yard { Plan, Yard, rubble_on }
+import ./arrows
 import ./brush { Brush }
 import ./chalk
 import ./colors { paint_for }
@@ -21,6 +22,11 @@ pub data MapPicture {
   wrong: Aim? = none,
   culprit: Cell? = none,
   cursor: Cell? = none,
+  // The placements that a page of a hint rules out, and those that it leaves.
+  failing: List<Fall> = [],
+  surviving: List<Fall> = [],
+  // A fall that isn't in the plan, but whose rubble is counted for the sake of argument.
+  supposed: Fall? = none,
 }
 
 pub fn MapPicture.draw(self, pen: CanvasRenderingContext2D) {
@@ -34,6 +40,8 @@ pub fn MapPicture.draw(self, pen: CanvasRenderingContext2D) {
 }
 
 fn MapPicture.falls(self) -> List<Fall> { @plan.filter_map(placed => placed) }
+
+fn MapPicture.rubble_on(self, cell: Cell) -> Int { rubble_on(@plan + [@supposed], cell) }
 
 fn MapPicture.draw_plan(self, brush: Brush) {
   for fall in @falls() { chalk.draw_fall(brush, fall) }
@@ -52,22 +60,27 @@ fn MapPicture.draw_plan(self, brush: Brush) {
 
   for cell in grid.all_cells(@yard.side) {
     if @yard.measures.any(measure => measure.cell == cell) { continue }
-    chalk.draw_loads(brush, cell, rubble_on(@plan, cell))
+    chalk.draw_loads(brush, cell, @rubble_on(cell))
   }
 }
 
 fn MapPicture.draw_markers(self, brush: Brush) {
   for measure in @yard.measures {
     // A marker shrinks into the corner of its square to make way for a base.
-    is_on_base = @falls().any(fall => fall.base == measure.cell)
+    is_on_base =
+      @falls().any(fall => fall.base == measure.cell) or @wrong?.base == some(measure.cell)
     (nudge, size) = if is_on_base { (0.3, 0.6) } else { (0.0, 1.0) }
     brush.facing(center_of(measure.cell).plus(Point { x: nudge, y: nudge }), size, () => {
-      draw_marker(brush, measure.total, rubble_on(@plan, measure.cell))
+      draw_marker(brush, measure.total, @rubble_on(measure.cell))
     })
   }
 }
 
 fn MapPicture.draw_pointers(self, brush: Brush) {
+  // Hundreds of arrows at full size would hide the map.
+  size = if @failing.size > 60 { 0.55 } else { 1.0 }
+  for fall in @failing { arrows.draw_arrow(brush, fall, colors.bad, size: size) }
+  for fall in @surviving { arrows.draw_arrow(brush, fall, colors.ink) }
   for fall in @targets { chalk.draw_target(brush, fall) }
   if @cursor is some(cell) { chalk.draw_frame(brush, cell, colors.ink, 0.03) }
   if @culprit is some(cell) { chalk.draw_frame(brush, cell, colors.bad, 0.07) }

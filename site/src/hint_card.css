@@ -1,0 +1,25 @@
+.hint {
+  display: grid;
+  gap: 0.75rem;
+  padding: 0.75rem 1rem 1rem;
+  border: 1px solid var(--border);
+  border-radius: 12px;
+  background: var(--panel);
+}
+
+header, .spotlight div, .ledger div { display: flex; align-items: center; justify-content: space-between }
+h3 { margin: 0; font-size: 1.05rem }
+
+/* The pages are all one height, so that the button that turns them stays under the pointer. */
+.reasoning { display: grid; align-content: space-between; gap: 0.5rem; min-height: 10.5rem }
+.argument { font-size: 1rem; line-height: 1.35 }
+
+.spotlight { padding: 0.5rem 0.6rem 0.2rem; border-radius: 8px; background: var(--destructive-soft) }
+.spotlight p { min-height: 2lh }
+
+.ledger { display: grid; gap: 0.15rem; margin: 0; font-variant-numeric: tabular-nums }
+.ledger dt, .ledger dd { margin: 0; color: inherit; font: inherit }
+.ledger .current { color: var(--destructive) }
+.ledger div:last-child { padding-top: 0.2rem; border-top: 1px solid var(--input); font-weight: 700 }
+
+.footing { font-size: 0.85rem }

@@ -1,0 +1,86 @@
+// A hint's argument, a page at a time.
+import icons { Icon }
+import ./lesson { Lesson, topic_of }
+import ./play
+import ./reasons
+import ./tutor
+
+pub view HintCard(lesson: Lesson) {
+  live footing = reasons.footing(lesson.deduction, play.game)
+
+  <section class="hint" aria-label="Hint">
+    <header>
+      <h3>"Where did the {lesson.deduction.fall.height} fall?"</h3>
+      <button class="ghost icon" aria-label="Close the hint" on.click={leave()}>
+        <Icon name={icons.x}/>
+      </button>
+    </header>
+    <div class="reasoning" aria-live="polite">
+      <p class="argument">{reasons.argument(lesson)}</p>
+      <Spotlight lesson={lesson}/>
+    </div>
+    <div class="tools">
+      <button disabled={lesson.page == 0} on.click={tutor.go_back()}>"Back"</button>
+      <button class="primary" autofocus on.click={go_on()}>
+        if lesson.is_concluded() { "Fix it there" } else { "Rule them out" }
+      </button>
+    </div>
+    <Ledger lesson={lesson}/>
+    if not @footing.is_empty() { <p class="footing muted">{@footing}</p> }
+  </section>
+}
+
+fn go_on() {
+  if tutor.lesson?.is_concluded() != some(true) { return tutor.go_on() }
+  tutor.accept()
+  Window.focus("hint")
+}
+
+fn leave() {
+  tutor.close()
+  Window.focus("hint")
+}
+
+view Spotlight(lesson: Lesson) {
+  failure = tutor.spotlit else return
+  is_alone = tutor.failures.size == 1
+
+  <div class="spotlight">
+    <p>{reasons.explain(lesson.deduction, failure)}</p>
+    <div>
+      <button
+        class="ghost icon small"
+        aria-label="Previous placement"
+        disabled={is_alone}
+        on.click={tutor.turn_spotlight(-1)}
+      >
+        <Icon name={icons.chevron_left}/>
+      </button>
+      <small>"Red arrow {tutor.spotlight + 1} of {tutor.failures.size}"</small>
+      <button
+        class="ghost icon small"
+        aria-label="Next placement"
+        disabled={is_alone}
+        on.click={tutor.turn_spotlight(1)}
+      >
+        <Icon name={icons.chevron_right}/>
+      </button>
+    </div>
+  </div>
+}
+
+// The count so far, from every placement down to those that are left.
+view Ledger(lesson: Lesson) {
+  failures = lesson.deduction.failures
+
+  <dl class="ledger">
+    <div><dt>"Placements"</dt><dd>"{failures.size + 1}"</dd></div>
+    for page, topic in lesson.topics if page <= lesson.page key page {
+      <div class.current={page == lesson.page}>
+        <dt>{reasons.heading_for(topic)}</dt>
+        <dd>"−{failures.count(failure => topic_of(failure.flaw) == topic)}"</dd>
+      </div>
+    }
+    <div><dt>"Left"</dt><dd>"{lesson.surviving().size}"</dd></div>
+  </dl>
+}

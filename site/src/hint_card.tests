@@ -1,0 +1,109 @@
+import test_tabs { css }
+import ./grid
+import ./page { Desk, board, first_yard }
+import ./picture/colors { Color }
+
+with test_tabs
+
+// The placements whose arrows are drawn in this color.
+fn arrows(desk: Desk, color: Color) -> List<Text> {
+  var found = List<Text>()
+  for cell in grid.all_cells(desk.side) {
+    for heading in grid.Heading.all {
+      (east, south) = (0.36 * F64(heading.across), 0.36 * F64(heading.down))
+      if desk.color(cell.name(), east: east, south: south) == color {
+        found.push("{cell.name()} {heading.name}")
+      }
+    }
+  }
+
+  found
+}
+
+fn shown(desk: Desk, selector: Str) -> Text { desk.tab.texts(css(selector)).join(" ") }
+
+// The 4 spans the first yard, and only rows 1 and 4 and columns B and E are free of sheds.
+test "a hint goes through every placement before it fixes the one that's left" {
+  desk = first_yard()
+  desk.tab.click("Hint")
+  expect shown(desk, "h3") == "Where did the 4 fall?"
+  expect shown(desk, ".ledger dd") == "100 −92 8"
+  expect arrows(desk, colors.ink)
+    == ["A1 east", "B1 south", "E1 south", "E1 west", "A4 east", "E4 west", "B5 north", "E5 north"]
+  expect shown(desk, ".spotlight p") == "If it fell south from D1, it would touch the shed at D2."
+
+  desk.tab.click("Rule them out")
+  expect shown(desk, ".spotlight p")
+    == "If it fell east from A4, its base would be under 1 load of rubble."
+
+  desk.tab.click("Rule them out")
+  expect shown(desk, ".argument")
+    == "Of the 7 left, 2 would put more rubble on a marker than was measured."
+  expect shown(desk, ".spotlight p")
+    == "If it fell west from E1, A1 would have 1 load, but it measures 0."
+  expect desk.marker("A1") == "over" and desk.marker("E5") == "exact"
+  desk.tab.click("Next placement")
+  expect shown(desk, ".spotlight p")
+    == "If it fell south from E1, E5 would have 1 load, but it measures 0."
+  expect desk.marker("A1") == "exact" and desk.marker("E5") == "over"
+
+  desk.tab.click("Rule them out")
+  expect shown(desk, ".spotlight p")
+    == "If it fell east from A1, no rubble could reach A4, which measures 1."
+  expect arrows(desk, colors.ink) == ["E4 west"] and not desk.tab.is_visible("Fix it there")
+  desk.tab.click("Rule them out")
+  expect shown(desk, ".argument") == "Only one placement is left. The 4 fell west from E4."
+  expect shown(desk, ".ledger dd") == "100 −92 −1 −2 −4 1"
+  desk.tab.click("Fix it there")
+  expect desk.rack() == ["3", "4E4←"] and desk.base("E4") == 4 and desk.tab.is_focused("Hint")
+}
+
+test "pointing at a red arrow explains it, and lays nothing" {
+  desk = first_yard()
+  desk.tab.click("Hint")
+  (x, y) = desk.pixel("C1", south: -0.36)
+  desk.tab.point_at(board(), x, y)
+  expect shown(desk, ".spotlight p") == "If it fell north from C1, it would run off the map."
+  desk.drag("B2", "B5")
+  desk.tab.click("Close the hint")
+  expect desk.rack() == ["3", "4"]
+}
+
+test "a hint that's closed, even on its last page, fixes nothing and starts again from the top" {
+  desk = first_yard()
+  desk.read_hint()
+  desk.press("escape")
+  expect desk.rack() == ["3", "4"]
+  desk.press("h")
+  expect shown(desk, ".ledger dd") == "100 −92 8" and desk.tab.is_disabled("Back")
+}
+
+test "a fixed chimney stays put, until the hint is undone" {
+  desk = first_yard()
+  desk.take_hint()
+  desk.click("E4")
+  expect desk.message() == "A hint has fixed the 4, so it stays where it is."
+  desk.drag("B1", "B5")
+  desk.tab.click("The 4, fixed west from E4")
+  expect desk.rack() == ["3", "4E4←"]
+  desk.tab.click("Undo")
+  expect desk.rack() == ["3", "4"]
+}
+
+test "a hint builds on a chimney that's right" {
+  desk = first_yard()
+  desk.drag("E4", "A4")
+  desk.tab.click("Hint")
+  expect shown(desk, "h3") == "Where did the 3 fall?" and desk.base("E4") == 4
+  expect shown(desk, ".footing") == "The hint builds on the 4, which you have right."
+}
+
+test "a hint sets aside a chimney that's wrong, and lifts it if it's in the way" {
+  desk = first_yard()
+  desk.drag("E1", "E4")
+  desk.read_hint()
+  expect shown(desk, ".footing") == "The hint sets aside the 3, which you don’t have right yet."
+  expect desk.base("E1") is none
+  desk.tab.click("Fix it there")
+  expect desk.message() == "The 4 is fixed west from E4. That took the 3 off the map."
+}

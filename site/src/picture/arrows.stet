@@ -1,0 +1,36 @@
+// A hint draws each placement as an arrowhead, at the edge of its base that it would fall over.
+import ../fall { Fall }
+import ../gesture { aim_of }
+import ./brush { Brush }
+import ./chalk { along }
+import ./colors { Color }
+import ./space { Point }
+
+const reach = 0.45
+
+pub fn draw_arrow(brush: Brush, fall: Fall, color: Color, size: F64 = 1.0) {
+  aim = aim_of(fall)
+  (back, wing) = (0.37 - 0.1 * size, 0.13 * size)
+  brush.polygon([
+    along(aim, 0.37 + 0.1 * size),
+    along(aim, back, aside: wing),
+    along(aim, back, aside: -wing),
+  ])
+  brush.stroke(colors.paper, 0.04 * size)
+  brush.fill(color)
+}
+
+// The position of the fall whose arrow is nearest to a point, if any is within reach.
+pub fn nearest(falls: [Fall], point: Point) -> Int? {
+  distances = falls.map(fall => {
+    (x, y) = along(aim_of(fall), 0.35)
+    (x - point.x).hypot(y - point.y)
+  })
+
+  var best: Int? = none, shortest = reach
+  for at, distance in distances {
+    if distance < shortest { (best, shortest) = (some(at), distance) }
+  }
+
+  best
+}

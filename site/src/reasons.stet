@@ -1,0 +1,89 @@
+// What a hint says.
+import ./deduction { Deduction, Failure }
+import ./game { Game }
+import ./grid { Cell }
+import ./lesson { Lesson, Topic }
+import ./words
+import ./yard { rubble_on }
+
+pub table heading_for(topic: Topic) -> Str {
+  :no_room    => "Off the map or on a shed"
+  :buried     => "Standing in rubble"
+  :clash      => "A base gets hit"
+  :too_much   => "Too much on a marker"
+  :too_little => "Too little on a marker"
+  :crowding   => "No room for another"
+}
+
+// The main point of the page that's open.
+pub fn argument(lesson: Lesson) -> Text {
+  found = lesson.deduction
+  topic = lesson.topic()
+    else return "Only one placement is left. The {found.fall.height} fell {words.course(found.fall)}."
+
+  count = lesson.failing().size
+  before = count + lesson.surviving().size
+  match topic {
+    :no_room => "It could stand on any square and fall four ways. Of those {before} placements, {count} would run off the map or hit a shed."
+    :buried =>
+      "Of the {before} left, {count} would stand where rubble was found, but none falls on a base."
+    :clash =>
+      "Of the {before} left, {count} would hit another chimney’s base, or stand where one fell."
+    :too_much =>
+      "Of the {before} left, {count} would put more rubble on a marker than was measured."
+    :too_little =>
+      "Of the {before} left, {count} would leave a marker short, wherever the rest fell."
+    :crowding => "Of the {before} left, {count} would leave another chimney nowhere to fall."
+  }
+}
+
+pub fn explain(found: Deduction, failure: Failure) -> Text {
+  fall = failure.fall
+  reason = match failure.flaw {
+    :leaves_map => "it would run off the map"
+    :hits_shed(shed) => "it would touch the shed at {shed.name()}"
+    :stands_on(measure) =>
+      "its base would be under {measure.total.with_noun("load", "loads")} of rubble"
+    :clashes(other) if fall.touches(other.base) =>
+      "it would touch the {other.height}’s base at {other.base.name()}"
+    :clashes(other) => "the {other.height} would fall on its base"
+    :overloads(measure) => {
+      loads = rubble_on(found.known, measure.cell) + fall.loads_on(measure.cell)
+      "{measure.cell.name()} would have {loads.with_noun("load", "loads")}, but it measures {measure.total}"
+    }
+    :starves(measure, 0) =>
+      "no rubble could reach {measure.cell.name()}, which measures {measure.total}"
+    :starves(measure, most) => {
+      "{measure.cell.name()} could get at most {most.with_noun("load", "loads")} in all, but it measures {measure.total}"
+    }
+    :crowds_out(chimney) => "the {found.yard.heights[chimney]} would have nowhere to fall"
+  }
+
+  "If it fell {words.course(fall)}, {reason}."
+}
+
+// The square that a failure is about, if there's one.
+pub fn culprit(failure: Failure) -> Cell? {
+  match failure.flaw {
+    :hits_shed(shed) => shed
+    :clashes(other) => failure.fall.base_struck(other)
+    :stands_on(measure) | :overloads(measure) | :starves(measure, _) => measure.cell
+    :leaves_map | :crowds_out(_) => none
+  }
+}
+
+// Says which of the player's chimneys the hint relies on, and which it leaves off the map.
+pub fn footing(found: Deduction, game: Game) -> Text {
+  right = found.known.filter_map(placed => placed)
+  wrong = game.falls().filter(fall => not right.has(fall))
+  var sentences = List<Text>()
+  if not right.is_empty() {
+    sentences.push("The hint builds on {words.names(right)}, which you have right.")
+  }
+
+  if not wrong.is_empty() {
+    sentences.push("The hint sets aside {words.names(wrong)}, which you don’t have right yet.")
+  }
+
+  sentences.join(" ")
+}
