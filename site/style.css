@@ -58,11 +58,17 @@ aside p { margin: 0 }
 .stage {
   overflow: hidden;
   border-radius: 14px;
-  background: linear-gradient(#8fb0c4, #e9dcc3 62%, #eecfa4);
+  background:
+    radial-gradient(24% 5% at 22% 16%, rgb(255 255 255 / 0.55), transparent),
+    radial-gradient(18% 4% at 32% 13%, rgb(255 255 255 / 0.45), transparent),
+    radial-gradient(26% 4.5% at 80% 27%, rgb(255 255 255 / 0.5), transparent),
+    linear-gradient(#7fa8c6, #e9dcc3 62%, #eecfa4);
   box-shadow: 0 10px 30px -12px rgb(51 38 31 / 0.55);
 }
 
 canvas { display: block; width: 100%; aspect-ratio: 1; cursor: crosshair; touch-action: none; user-select: none; outline: none }
+
+canvas.model { cursor: grab; touch-action: pan-y }
 
 @media (max-width: 52rem) {
   .page { width: auto; max-width: 38rem; padding: 0.75rem }

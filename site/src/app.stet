@@ -2,9 +2,11 @@ import widgets/shortcuts
 import widgets/tooltips
 import ./board { Board }
 import ./commands { commands, run }
+import ./ending { Ending }
 import ./hint_card { HintCard }
 import ./panel { Panel }
 import ./play
+import ./show
 import ./tutor
 
 view Page() {
@@ -18,7 +20,13 @@ view Page() {
       <div class="stage"><Board/></div>
       <aside>
         <h2>{play.works.title()}</h2>
-        if tutor.lesson is some(lesson) { <HintCard lesson={lesson}/> } else { <Panel/> }
+        if tutor.lesson is some(lesson) {
+          <HintCard lesson={lesson}/>
+        } else if show.is_on {
+          <Ending/>
+        } else {
+          <Panel/>
+        }
       </aside>
     </main>
     <tooltips.Tooltips/>

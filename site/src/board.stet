@@ -5,6 +5,7 @@ import ./hand
 import ./picture/space { Point, canvas_size, map_point }
 import ./play
 import ./scene
+import ./show
 import ./tutor
 import ./words
 
@@ -24,7 +25,10 @@ pub view Board() {
     restart on scene.picture, @pixels
 
     if @canvas is some(canvas) and fresh_pen(canvas, @pixels) is some(pen) {
-      scene.picture.draw(pen)
+      match scene.picture {
+        :map(map) => map.draw(pen)
+        :finale(finale) => finale.draw(pen)
+      }
     }
   }
 
@@ -32,16 +36,19 @@ pub view Board() {
     id="board"
     role="application"
     tabindex="0"
+    class.model={show.is_on}
     aria-label="Map of the yard. Move with the arrow keys, and press Enter on a base and then on its tip."
     on.keydown={press_key(event)}
     on.mount={watch(element)}
     on.pointerdown={if event.button == 0 { press(event) }}
     on.pointermove={move(event)}
     on.pointerup={
+      show.let_go()
       hand.release(event.id)
       if event.touch { hand.leave() }
     }
     on.pointercancel={
+      show.let_go()
       hand.let_go()
       hand.leave()
     }
@@ -53,17 +60,19 @@ pub view Board() {
 }
 
 fn press(event: PointerEvent) {
+  if show.is_on { return show.grab(event.id) }
   if tutor.lesson is not none { return tutor.point_at(point_under(event)) }
   hand.press_on(event.id, cell_under(event))
 }
 
 fn move(event: PointerEvent) {
+  if show.is_on { return show.spin(event.id, -4.0 * event.dx / event.width) }
   if tutor.lesson is not none { return tutor.point_at(point_under(event)) }
   hand.move_to(event.id, cell_under(event))
 }
 
 fn press_key(event: KeyEvent) {
-  if event.ctrl or event.alt or event.meta or tutor.lesson is not none { return }
+  if event.ctrl or event.alt or event.meta or show.is_on or tutor.lesson is not none { return }
   match event.key {
     "ArrowUp" => hand.nudge(:north)
     "ArrowRight" => hand.nudge(:east)

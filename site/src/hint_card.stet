@@ -11,7 +11,7 @@ pub view HintCard(lesson: Lesson) {
   <section class="hint" aria-label="Hint">
     <header>
       <h3>"Where did the {lesson.deduction.fall.height} fall?"</h3>
-      <button class="ghost icon" aria-label="Close the hint" on.click={leave()}>
+      <button class="ghost icon" aria-label="Close the hint" on.click={tutor.close()}>
         <Icon name={icons.x}/>
       </button>
     </header>
@@ -21,24 +21,17 @@ pub view HintCard(lesson: Lesson) {
     </div>
     <div class="tools">
       <button disabled={lesson.page == 0} on.click={tutor.go_back()}>"Back"</button>
-      <button class="primary" autofocus on.click={go_on()}>
+      <button
+        class="primary"
+        autofocus
+        on.click={if lesson.is_concluded() { tutor.accept() } else { tutor.go_on() }}
+      >
         if lesson.is_concluded() { "Fix it there" } else { "Rule them out" }
       </button>
     </div>
     <Ledger lesson={lesson}/>
     if not @footing.is_empty() { <p class="footing muted">{@footing}</p> }
   </section>
-}
-
-fn go_on() {
-  if tutor.lesson?.is_concluded() != some(true) { return tutor.go_on() }
-  tutor.accept()
-  Window.focus("hint")
-}
-
-fn leave() {
-  tutor.close()
-  Window.focus("hint")
 }
 
 view Spotlight(lesson: Lesson) {

@@ -99,3 +99,11 @@ pub fn Desk.take_hint(self) {
   @read_hint()
   @tab.click("Fix it there")
 }
+
+pub fn solved_first_yard() -> Desk {
+  desk = first_yard()
+  desk.tab.set_frame_rate(5)
+  desk.drag("E4", "A4")
+  desk.drag("B2", "B5")
+  desk
+}

@@ -5,12 +5,23 @@ import ./gesture { Aim }
 import ./grid { Cell, Heading }
 import ./hand
 import ./lesson { Lesson }
+import ./picture/finale { FinalePicture }
 import ./picture/map { MapPicture }
 import ./play
 import ./reasons
+import ./show
 import ./tutor
 
-pub live picture = if tutor.lesson is some(lesson) { hint_picture(lesson) } else { plan_picture() }
+pub type Picture = map(MapPicture) | finale(FinalePicture)
+
+pub live picture = choose_picture()
+
+fn choose_picture() -> Picture {
+  if tutor.lesson is some(lesson) { return :map(hint_picture(lesson)) }
+  if not show.is_on { return :map(plan_picture()) }
+  falls = play.game.falls()
+  :finale(FinalePicture { yard: play.yard, falls, seconds: show.seconds, turn: show.turn })
+}
 
 fn hint_picture(lesson: Lesson) -> MapPicture {
   found = lesson.deduction

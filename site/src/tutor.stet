@@ -24,7 +24,10 @@ pub fn open() {
   @spotlight = 0
 }
 
-pub fn close() { @lesson = none }
+// The focus goes back to the button that opens a hint, unless the finale has taken its place.
+pub fn close() {
+  if @lesson.take() is not none and not play.game.is_solved() { Window.focus("hint") }
+}
 
 pub fn go_on() {
   if edit @lesson is some(lesson) { lesson.go_on() }
@@ -37,7 +40,8 @@ pub fn go_back() {
 }
 
 pub fn accept() {
-  if @lesson.take() is some(lesson) { play.fix(lesson) }
+  if @lesson is some(lesson) { play.fix(lesson) }
+  close()
 }
 
 pub fn turn_spotlight(by: Int) {

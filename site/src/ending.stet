@@ -1,0 +1,44 @@
+// What's beside the model once a yard is solved.
+import icons { Icon }
+import ./commands { run }
+import ./picture/colors { paint_for }
+import ./play
+import ./show
+import ./words
+
+pub view Ending() {
+  <section class="ending" aria-label="Solved">
+    <div role="status">
+      <h3>
+        if show.landed == show.chimneys {
+          "Not a shed was touched."
+        } else {
+          "Solved. Stand well back!"
+        }
+      </h3>
+    </div>
+    <ol>
+      for chimney, fall in play.game.falls() key chimney {
+        <li class.down={chimney < show.landed}>
+          paint = paint_for(fall.height)
+          <b style.background-color="rgb({paint.red} {paint.green} {paint.blue})">
+            "{fall.height}"
+          </b>
+          <span>"fell {words.course(fall)}"</span>
+          if play.game.is_fixed[chimney] { <small>"by a hint"</small> }
+        </li>
+      }
+    </ol>
+    <p class="muted">"Drag the yard to look round it."</p>
+    <div class="tools">
+      <button autofocus on.click={if show.is_over { show.replay() } else { show.skip() }}>
+        if show.is_over {
+          <Icon name={icons.play}/>"Watch again"
+        } else {
+          <Icon name={icons.skip_forward}/>"Skip"
+        }
+      </button>
+      <button on.click={run(:clear)}>"Start over"</button>
+    </div>
+  </section>
+}
