@@ -56,6 +56,7 @@ aside p { margin: 0 }
 .stage:has(:focus-visible) { outline: 3px solid var(--ring); outline-offset: 2px }
 
 .stage {
+  position: relative;
   overflow: hidden;
   border-radius: 14px;
   background:
@@ -64,6 +65,17 @@ aside p { margin: 0 }
     radial-gradient(26% 4.5% at 80% 27%, rgb(255 255 255 / 0.5), transparent),
     linear-gradient(#7fa8c6, #e9dcc3 62%, #eecfa4);
   box-shadow: 0 10px 30px -12px rgb(51 38 31 / 0.55);
+}
+
+.curtain {
+  position: absolute;
+  inset: 0;
+  display: grid;
+  place-items: center;
+  margin: 0;
+  background: #5f7847;
+  color: white;
+  font: 1.5rem var(--font-heading);
 }
 
 canvas { display: block; width: 100%; aspect-ratio: 1; cursor: crosshair; touch-action: none; user-select: none; outline: none }

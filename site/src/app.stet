@@ -1,3 +1,4 @@
+import icons { Icon }
 import widgets/shortcuts
 import widgets/tooltips
 import ./board { Board }
@@ -5,30 +6,44 @@ import ./commands { commands, run }
 import ./ending { Ending }
 import ./hint_card { HintCard }
 import ./panel { Panel }
+import ./picker { Picker }
 import ./play
 import ./show
 import ./tutor
+import ./visit
 
 view Page() {
   var listener = shortcuts.Listener()
+  var is_choosing = false
 
   <div class="page" on.keydown={if @listener.press(event, commands) is some(order) { run(order) }}>
     <header>
       <h1>"Where the Chimneys Fell"</h1>
+      <button class="ghost" aria-label="Yards" on.click={@is_choosing = true}>
+        <Icon name={icons.map}/><span class="wide-only">"Yards"</span>
+      </button>
     </header>
     <main>
-      <div class="stage"><Board/></div>
-      <aside>
-        <h2>{play.works.title()}</h2>
-        if tutor.lesson is some(lesson) {
-          <HintCard lesson={lesson}/>
-        } else if show.is_on {
-          <Ending/>
-        } else {
-          <Panel/>
-        }
-      </aside>
+      <div class="stage">
+        <Board/>
+        if visit.is_surveying { <p class="curtain" role="status">"Surveying the yard…"</p> }
+      </div>
+      if not visit.is_surveying { <Sidebar/> }
     </main>
+    if @is_choosing { <Picker on.close={@is_choosing = false}/> }
     <tooltips.Tooltips/>
   </div>
+}
+
+view Sidebar() {
+  <aside>
+    <h2>{play.works.title()}</h2>
+    if tutor.lesson is some(lesson) {
+      <HintCard lesson={lesson}/>
+    } else if show.is_on {
+      <Ending/>
+    } else {
+      <Panel/>
+    }
+  </aside>
 }

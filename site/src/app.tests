@@ -6,7 +6,7 @@ with test_tabs
 
 test "the first yard is drawn with its markers and its sheds" {
   desk = first_yard()
-  expect desk.tab.texts(css("h2")) == ["1. Potter's Corner"]
+  expect desk.tab.texts(css("h2")) == ["1. Potter’s Corner"]
   cells = grid.all_cells(5).map(cell => cell.name())
   expect cells.filter(name => desk.marker(name) == "short") == ["B3", "A4", "B4", "C4"]
   expect cells.filter(name => desk.marker(name) == "exact") == ["A1", "E5"]

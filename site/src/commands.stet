@@ -3,6 +3,7 @@ import widgets/shortcuts { Command }
 import ./hand
 import ./play
 import ./tutor
+import ./visit
 
 pub type Order = undo | redo | clear | hint | cancel
 
@@ -14,6 +15,7 @@ pub const commands: List<Command<Order>> = [
 ]
 
 pub fn run(order: Order) {
+  if visit.is_surveying { return }
   hand.drop()
   if order != :hint { tutor.close() }
   match order {

@@ -4,6 +4,7 @@ import ./commands { run }
 import ./picture/colors { paint_for }
 import ./play
 import ./show
+import ./visit
 import ./words
 
 pub view Ending() {
@@ -40,5 +41,8 @@ pub view Ending() {
       </button>
       <button on.click={run(:clear)}>"Start over"</button>
     </div>
+    <button class="primary" on.click={visit.go_on()}>
+      "Next yard"<Icon name={icons.arrow_right}/>
+    </button>
   </section>
 }

@@ -28,6 +28,11 @@ pub fn let_go() {
   @anchor = none
 }
 
+pub fn reset() {
+  let_go()
+  @cursor = none
+}
+
 // A second finger is ignored until the first is lifted.
 fn is_another(pointer: Int) -> Bool { @press is some(held) and held.pointer != pointer }
 

@@ -5,7 +5,7 @@ pub data Level { name: Text, heights: List<Height>, map: Text }
 
 pub const levels: List<Level> = [
   Level {
-    name: "Potter's Corner",
+    name: "Potter’s Corner",
     heights: [3, 4],
     map: """
       0 . . . .
@@ -78,7 +78,7 @@ pub const levels: List<Level> = [
       """,
   },
   Level {
-    name: "Tilers' Field",
+    name: "Tilers’ Field",
     heights: [3, 4, 5, 6],
     map: """
       1 . . 3 . . . .
@@ -92,7 +92,7 @@ pub const levels: List<Level> = [
       """,
   },
   Level {
-    name: "The Drying Grounds",
+    name: "Drying Grounds",
     heights: [3, 4, 5, 6, 7],
     map: """
       . . . # . 1 # .
@@ -120,7 +120,7 @@ pub const levels: List<Level> = [
       """,
   },
   Level {
-    name: "Hoffmann's Kilns",
+    name: "Hoffmann’s Kilns",
     heights: [3, 4, 5, 6, 7],
     map: """
       # # 0 # . . . . .
@@ -151,7 +151,7 @@ pub const levels: List<Level> = [
       """,
   },
   Level {
-    name: "The Seven Sisters",
+    name: "Seven Sisters",
     heights: [3, 4, 5, 6, 7, 8, 9],
     map: """
       . . . # . . 1 . 0 .

@@ -107,3 +107,5 @@ pub fn solved_first_yard() -> Desk {
   desk.drag("B2", "B5")
   desk
 }
+
+pub fn Desk.title(self) -> Text { @tab.texts(css("aside h2")).join("") }

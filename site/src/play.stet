@@ -16,6 +16,12 @@ pub live yard = @game.puzzle.yard
 pub live can_undo = @history.can_undo()
 pub live can_redo = @history.can_redo()
 
+pub fn open(chosen: Works, take resumed: Game) {
+  (@works, @game) = (chosen, resumed)
+  @history.clear()
+  @message = words.invitation
+}
+
 pub fn tell(text: Str) { @message = text }
 
 pub fn refusal_of(aim: Aim) -> Refusal? {

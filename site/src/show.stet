@@ -14,7 +14,7 @@ pub live landed = timeline.landed(@chimneys, @seconds)
 pub live is_over = @seconds >= timeline.ends_at(@chimneys)
 
 task rewind {
-  run while not @is_on
+  restart on @is_on, play.works
 
   (@seconds, @turn, @replays) = (0.0, 0.0, 0)
   @spinning_pointer = none

@@ -1,0 +1,82 @@
+// The dialog in which to choose a yard.
+import icons { Icon }
+import locale
+import widgets/dialog
+import ./levels { Level, levels }
+import ./play
+import ./visit
+import ./works { LevelNumber, Scale, Works, recipe }
+import ./yard { read_map }
+
+pub view Picker(on.close) {
+  var today = locale.local_date(Clock.now())
+
+  <dialog.Dialog class="picker" aria-label="Choose a yard" on.close={on.close()}>
+    <header>
+      <h2>"Choose a yard"</h2>
+      <button class="ghost icon" aria-label="Close" on.click={on.close()}>
+        <Icon name={icons.x}/>
+      </button>
+    </header>
+    <ol>
+      for at, level in levels key at {
+        number = LevelNumber.of(at + 1) else continue
+        works = Works.numbered(number)
+        <li>
+          <button
+            class="plain tile"
+            aria-label={works.title()}
+            aria-current={if works == play.works { "true" }}
+            on.click={
+              visit.go_to(works)
+              on.close()
+            }
+          >
+            <Thumbnail level={level}/>
+            <span>{works.title()}<small>"{level.heights.size} chimneys"</small></span>
+          </button>
+        </li>
+      }
+    </ol>
+    <h3>"Or a new one"</h3>
+    <div class="fresh">
+      if @today is some(date) {
+        <button
+          class="plain tile"
+          aria-label="Today’s yard"
+          on.click={
+            visit.go_to(:daily(date))
+            on.close()
+          }
+        >
+          <span>"Today’s yard"<small>"The same for everyone"</small></span>
+        </button>
+      }
+      for scale in Scale.all {
+        <button
+          class="plain tile"
+          aria-label={scale.label}
+          on.click={
+            visit.go_to_fresh(scale)
+            on.close()
+          }
+        >
+          <span>{scale.label}<small>"{recipe(scale).heights.size} chimneys"</small></span>
+        </button>
+      }
+    </div>
+  </dialog.Dialog>
+}
+
+view Thumbnail(level: Level) {
+  yard = read_map(level.map, level.heights) else return
+
+  <svg viewBox="-0.3 -0.3 {F64(yard.side) + 0.6} {F64(yard.side) + 0.6}" aria-hidden="true">
+    for i, shed in yard.sheds key i {
+      <rect x={F64(shed.column) + 0.1} y={F64(shed.row) + 0.1} width="0.8" height="0.8"/>
+    }
+    for i, measure in yard.measures key i {
+      <circle cx={F64(measure.cell.column) + 0.5} cy={F64(measure.cell.row) + 0.5} r="0.3"/>
+    }
+  </svg>
+}

@@ -1,0 +1,68 @@
+import test_tabs { open_blank_tab, open_tab, wait }
+import ./grid
+import ./page { Desk, first_yard, solved_first_yard }
+
+with test_tabs
+
+test "choosing a yard opens it with nothing left over from the last, and Back returns" {
+  desk = first_yard()
+  desk.drag("E4", "A4")
+  desk.click("B2")
+  desk.tab.click("Hint")
+  desk.tab.click("Yards")
+  desk.tab.click("5. Canal Wharf")
+  expect desk.title() == "5. Canal Wharf" and desk.tab.address() == "/?yard=5"
+  expect desk.rack() == ["3", "4", "5", "6"] and desk.tab.is_disabled("Undo")
+  wharf = Desk { ..desk, side: 7 }
+  wharf.drag("B1", "B7")
+  expect wharf.base("B1") == 6 and wharf.marker("B7") == "exact" and wharf.marker("B2") == "short"
+  desk.tab.back()
+  expect desk.title() == "1. Potter’s Corner"
+}
+
+test "a solved yard leads on to the next" {
+  desk = solved_first_yard()
+  desk.tab.click("Next yard")
+  expect desk.title() == "2. Claypit Lane" and desk.rack() == ["3", "4", "5"]
+}
+
+test "hints alone solve the last yard, and a fresh one follows it" {
+  set_time_limit(120s)
+  desk = Desk { tab: open_tab("/?yard=12"), side: 10 }
+  desk.tab.set_reduced_motion(true)
+  for _ in 0..7 { desk.take_hint() }
+  expect desk.tab.is_visible("Not a shed was touched.")
+  desk.tab.click("Next yard")
+  wait(1s)
+  expect desk.title().starts_with("Large yard no. ") and desk.rack().size == 6
+}
+
+test "a fresh yard's link opens the same yard in the browser as the rules make" {
+  desk = Desk { tab: open_tab("/?yard=small-77"), side: 6 }
+  expect desk.tab.is_visible("Surveying the yard…")
+  wait(1s)
+  expect desk.title() == "Small yard no. 77"
+  for fall in Works.fresh(:small, 77).puzzle().answer {
+    tip = grid.all_cells(6).first_where(cell => fall.loads_on(cell) == 1)
+      else panic("it has no tip")
+    desk.drag(fall.base.name(), tip.name())
+  }
+
+  expect desk.tab.is_visible("Solved. Stand well back!")
+}
+
+test "today's yard goes by the player's own date" {
+  desk = Desk { tab: open_blank_tab(), side: 5 }
+  desk.tab.set_time_zone("Pacific/Honolulu")
+  desk.tab.visit("/")
+  desk.tab.click("Yards")
+  desk.tab.click("Today’s yard")
+  wait(1s)
+  expect desk.title() == "Daily yard, 2027-02-28" and desk.rack().size == 5
+}
+
+test "a broken link opens another yard, and says so" {
+  desk = Desk { tab: open_tab("/?yard=13"), side: 5 }
+  expect desk.title() == "1. Potter’s Corner"
+  expect desk.message() == "That link doesn’t name a yard, so here’s another."
+}
