@@ -1,4 +1,5 @@
 // One chimney's fall, and the rubble that it leaves.
+import json { Json }
 import ./grid { Cell, Heading, Side }
 
 // The shortest chimney still has a foot, a shaft and a tip, and the tallest fits on the largest
@@ -8,6 +9,7 @@ pub type Loads = Int where 0 <= it <= 3
 
 // The chimney stood on `base`, and its rubble covers the next `height` squares.
 pub data Fall { base: Cell, heading: Heading, height: Height }
+Fall is Json
 
 // How many squares ahead of the base a cell is. It's zero or less for a cell that isn't ahead.
 fn Fall.steps_to(self, cell: Cell) -> Int {

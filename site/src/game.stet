@@ -41,6 +41,24 @@ pub fn Game.new(take puzzle: Puzzle) -> Game {
   Game { puzzle, is_fixed: plan.map(_ => false), plan }
 }
 
+// Picks up a saved game. The save isn't trusted, so whatever breaks a rule is left out.
+pub fn Game.resume(take puzzle: Puzzle, falls: [Fall], fixed: [Fall]) -> Game {
+  var game = Game(puzzle)
+  for fall in falls {
+    game.place(fall) catch Refusal(_) { continue }
+  }
+
+  for fall in fixed {
+    if game.puzzle.answer.find(fall) is some(chimney) { game.settle(chimney) }
+  }
+
+  game
+}
+
+pub fn Game.fixed_falls(self) -> List<Fall> {
+  @falls().filter(fall => @plan.find(some(fall)) is some(chimney) and @is_fixed[chimney])
+}
+
 pub fn Game.chimney_on(self, cell: Cell) -> Int? {
   @plan.find_where(placed => placed is some(fall) and fall.base == cell)
 }

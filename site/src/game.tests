@@ -93,3 +93,9 @@ test "hints finish the game from any plan" (moves: List<(u8, u8)>) {
 
   expect game.is_solved() and game.hint() is none
 }
+
+test "a saved game comes back, without whatever breaks a rule or is fixed in the wrong place" {
+  (long, wrong) = (crossing_answer()[1], fall_of(3, "D5", :west))
+  game = Game.resume(crossing_puzzle(), [long, wrong, fall_of(3, "B1", :south)], [long, wrong])
+  expect game.falls() == [wrong, long] and game.fixed_falls() == [long]
+}

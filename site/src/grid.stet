@@ -1,5 +1,7 @@
 // The squares of a map, and the ways to go from one to the next.
 
+import json { Json }
+
 pub const longest_side = 10
 
 pub type Side = Int where 1 <= it <= longest_side
@@ -7,6 +9,7 @@ pub type Line = Int where 0 <= it < longest_side
 
 // Columns count from the west, and rows from the north.
 pub data Cell { column: Line, row: Line }
+Cell is Json
 
 pub table Heading | across: Int | down: Int {
   north           | 0           | -1
@@ -14,6 +17,8 @@ pub table Heading | across: Int | down: Int {
   south           | 0           | 1
   west            | -1          | 0
 }
+
+Heading is Json
 
 pub const column_letters = ["A", "B", "C", "D", "E", "F", "G", "H", "I", "J"]
 

@@ -25,6 +25,7 @@ li { margin: 0 }
 
 .tile:hover, .tile[aria-current] { border-color: var(--primary) }
 small { display: block; color: var(--muted-foreground); font-weight: 400 }
+.solved { display: flex; align-items: center; gap: 0.2rem; color: var(--success); font-weight: 600 }
 
 svg { flex: none; width: 3.2rem; height: 3.2rem; border-radius: 5px; background: #e8d3ab }
 rect { fill: #5a6c7c }

@@ -4,6 +4,7 @@ import locale
 import widgets/dialog
 import ./levels { Level, levels }
 import ./play
+import ./saves
 import ./visit
 import ./works { LevelNumber, Scale, Works, recipe }
 import ./yard { read_map }
@@ -25,7 +26,9 @@ pub view Picker(on.close) {
         <li>
           <button
             class="plain tile"
-            aria-label={works.title()}
+            aria-label={
+              if saves.was_solved(works) { "{works.title()}, solved" } else { works.title() }
+            }
             aria-current={if works == play.works { "true" }}
             on.click={
               visit.go_to(works)
@@ -33,7 +36,9 @@ pub view Picker(on.close) {
             }
           >
             <Thumbnail level={level}/>
-            <span>{works.title()}<small>"{level.heights.size} chimneys"</small></span>
+            <span>
+              {works.title()}<Caption works={works} text="{level.heights.size} chimneys"/>
+            </span>
           </button>
         </li>
       }
@@ -49,7 +54,7 @@ pub view Picker(on.close) {
             on.close()
           }
         >
-          <span>"Today’s yard"<small>"The same for everyone"</small></span>
+          <span>"Today’s yard"<Caption works={:daily(date)} text="The same for everyone"/></span>
         </button>
       }
       for scale in Scale.all {
@@ -66,6 +71,14 @@ pub view Picker(on.close) {
       }
     </div>
   </dialog.Dialog>
+}
+
+view Caption(works: Works, text: Str) {
+  if saves.was_solved(works) {
+    <small class="solved"><Icon name={icons.check}/>"Solved"</small>
+  } else {
+    <small>{text}</small>
+  }
 }
 
 view Thumbnail(level: Level) {

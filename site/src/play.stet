@@ -3,6 +3,7 @@ import extra/undo { History }
 import ./game { Game, Refusal }
 import ./gesture { Aim }
 import ./lesson { Lesson }
+import ./saves
 import ./words
 import ./works { Works }
 
@@ -24,6 +25,12 @@ pub fn open(chosen: Works, take resumed: Game) {
 
 pub fn tell(text: Str) { @message = text }
 
+// Every change to the plan ends here.
+fn moved(news: Str) {
+  @message = news
+  saves.save(@works, @game)
+}
+
 pub fn refusal_of(aim: Aim) -> Refusal? {
   if aim.fall() is some(fall) { @game.refusal(fall) } else { :unlisted }
 }
@@ -37,7 +44,7 @@ pub fn lay(aim: Aim) -> ignorable Bool {
 
   fall = aim.fall() else return false
   @history.change(edit @game, it => it.place(fall))
-  @message = words.laid(@game, fall)
+  moved(words.laid(@game, fall))
   true
 }
 
@@ -48,25 +55,25 @@ pub fn lift(chimney: Int) {
     return
   }
 
-  @message = "The {height} is off the map again."
+  moved("The {height} is off the map again.")
 }
 
 pub fn fix(lesson: Lesson) {
   before = copy @game
   if not @game.fix(lesson) { return }
   @history.record(before)
-  @message = words.fixed(lesson.deduction.fall, before, @game)
+  moved(words.fixed(lesson.deduction.fall, before, @game))
 }
 
 pub fn undo() {
-  if @history.undo(edit @game) { @message = "That’s undone." }
+  if @history.undo(edit @game) { moved("That’s undone.") }
 }
 
 pub fn redo() {
-  if @history.redo(edit @game) { @message = "That’s done again." }
+  if @history.redo(edit @game) { moved("That’s done again.") }
 }
 
 pub fn clear() {
   @history.change(edit @game, it => it = Game(it.puzzle))
-  @message = "The map is clear. Undo brings your plan back."
+  moved("The map is clear. Undo brings your plan back.")
 }

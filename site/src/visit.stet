@@ -3,28 +3,49 @@ import router
 import ./game { Game }
 import ./hand
 import ./play
+import ./saves
 import ./tutor
 import ./works { LevelNumber, Scale, Works, from_code }
 
 pub var is_surveying = false
+var has_opened = false
 
 live code = router.query("yard")
 
 task follow_address {
   restart on @code
 
-  works = from_code(@code else "") else Works.numbered(1)
-  hand.reset()
-  tutor.close()
+  named = from_code(@code else "")
+  works = named else saves.last_opened()
+  @is_surveying = false
+  if named == some(play.works) and @has_opened { return }
+  is_broken = @code is not none and named is none
 
   // Making up a yard holds the page still, so it first gets a frame in which to say so.
   @is_surveying = works is not :numbered(_)
   if @is_surveying { await sleep(50ms) }
-  play.open(works, Game(works.puzzle()))
+  open(works, saves.load(works, works.puzzle()))
   @is_surveying = false
-  if @code is some(given) and from_code(given) is none {
+  saves.note_opened(works)
+  if is_broken {
     play.tell("That link doesn’t name a yard, so here’s another.")
   }
+
+  // The address always ends up naming the yard, so that it can be shared or gone back to.
+  if named is none { router.replace("?yard={works.code()}") }
+}
+
+fn open(works: Works, take game: Game) {
+  hand.reset()
+  tutor.close()
+  play.open(works, game)
+  @has_opened = true
+}
+
+// Takes up another tab's moves in this yard, which would otherwise be lost at this tab's next one.
+pub fn catch_up() {
+  saved = saves.load(play.works, play.game.puzzle)
+  if saved != play.game { open(play.works, saved) }
 }
 
 pub fn go_to(works: Works) { router.push("?yard={works.code()}") }

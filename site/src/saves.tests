@@ -1,0 +1,56 @@
+import test_tabs { css, open_blank_tab, open_tab, wait }
+import ./page { Desk, first_yard, solved_first_yard }
+
+with test_tabs
+
+test "each yard's plan outlasts a reload, and a fixed chimney is still fixed" {
+  desk = first_yard()
+  desk.take_hint()
+  desk.drag("E3", "B3")
+  desk.tab.visit("/?yard=2")
+  expect desk.rack() == ["3", "4", "5"]
+  desk.tab.visit("/?yard=1")
+  expect desk.tab.is_visible("The 4, fixed west from E4")
+  desk.tab.click("Lift the 3, which lies west from E3")
+  desk.tab.click("Undo")
+  desk.tab.reload()
+  expect desk.rack() == ["3E3←", "4E4←"]
+}
+
+test "the page opens at the yard that was open last" {
+  open_tab("/?yard=7").close()
+  desk = Desk { tab: open_tab("/"), side: 8 }
+  expect desk.title() == "7. Tilers’ Field" and desk.tab.address() == "/?yard=7"
+}
+
+test "a solved yard stays ticked off after it's started over" {
+  desk = solved_first_yard()
+  desk.tab.click("Start over")
+  desk.tab.reload()
+  expect desk.rack() == ["3", "4"]
+  desk.tab.click("Yards")
+  expect desk.tab.count(css(".solved")) == 1 and desk.tab.is_visible("1. Potter’s Corner, solved")
+}
+
+test "two tabs on one yard build on each other's moves, and leave a third's yard alone" {
+  (first, second) = (first_yard(), first_yard())
+  third = Desk { tab: open_tab("/?yard=2"), side: 6 }
+  third.drag("A6", "A1")
+  first.drag("E4", "A4")
+  wait(100ms)
+  second.drag("E3", "B3")
+  wait(100ms)
+  expect first.rack() == ["3E3←", "4E4←"] and first.tab.is_disabled("Undo")
+  expect third.rack() == ["3", "4", "5A6↑"] and third.tab.is_enabled("Undo")
+  third.tab.reload()
+  expect third.rack() == ["3", "4", "5A6↑"]
+}
+
+test "the game can be played when the save is unreadable, or nothing can be saved" {
+  desk = Desk { tab: open_blank_tab(), side: 5 }
+  desk.tab.store(:local, "chimneys.notebook", "[oops")
+  desk.tab.set_storage_full(true)
+  desk.tab.visit("/")
+  desk.drag("E4", "A4")
+  expect desk.rack() == ["3", "4E4←"]
+}
