@@ -48,7 +48,7 @@ aside p { margin: 0 }
 }
 
 /* It has room for its longest sentence, so that the buttons below it stay put. */
-.message { min-height: 3lh; font-size: 1rem; line-height: 1.35 }
+.message { min-height: 2lh; font-size: 1rem; line-height: 1.35 }
 
 .tools { display: flex; gap: 0.5rem }
 .tools .primary { flex: 1 }
@@ -86,5 +86,8 @@ canvas.model { cursor: grab; touch-action: pan-y }
   .page { width: auto; max-width: 38rem; padding: 0.75rem }
   .page > header { margin-bottom: 0.6rem }
   h1 { font-size: 1.25rem }
-  main { grid-template-columns: minmax(0, 1fr); gap: 0.75rem }
+  h2 { font-size: 1.15rem }
+  main { grid-template-columns: minmax(0, 1fr); gap: 0.6rem }
+  aside { gap: 0.6rem }
+  .tally { margin-top: -0.3rem }
 }

@@ -4,6 +4,7 @@ import widgets/tooltips
 import ./board { Board }
 import ./commands { commands, run }
 import ./ending { Ending }
+import ./help { Controls }
 import ./hint_card { HintCard }
 import ./panel { Panel }
 import ./picker { Picker }
@@ -15,12 +16,21 @@ import ./visit
 view Page() {
   var listener = shortcuts.Listener()
   var is_choosing = false
+  var is_reading = false
 
   <div class="page" on.keydown={if @listener.press(event, commands) is some(order) { run(order) }}>
     <header>
       <h1>"Where the Chimneys Fell"</h1>
       <button class="ghost" aria-label="Yards" on.click={@is_choosing = true}>
         <Icon name={icons.map}/><span class="wide-only">"Yards"</span>
+      </button>
+      <button
+        class="ghost icon"
+        aria-label="How to play"
+        data-tip="How to play"
+        on.click={@is_reading = true}
+      >
+        <Icon name={icons.circle_question_mark}/>
       </button>
     </header>
     <main>
@@ -31,6 +41,7 @@ view Page() {
       if not visit.is_surveying { <Sidebar/> }
     </main>
     if @is_choosing { <Picker on.close={@is_choosing = false}/> }
+    if @is_reading { <Controls on.close={@is_reading = false}/> }
     <tooltips.Tooltips/>
   </div>
 }

@@ -1,4 +1,4 @@
-import test_tabs { css }
+import test_tabs { css, open_tab }
 import ./page { first_yard }
 import ./grid
 
@@ -14,4 +14,24 @@ test "the first yard is drawn with its markers and its sheds" {
   // Only the roofs are darker than the clay.
   roofs = cells.filter(name => desk.marker(name) == "none" and desk.color(name).red < 150)
   expect roofs == ["D2", "A3", "C5"]
+}
+
+test "the rules show a fall's loads, and the controls are a click away" {
+  desk = first_yard()
+  expect desk.tab.texts(css(".rules text"))
+    == ["4", "base", "3 loads", "2 loads", "2 loads", "1 load"]
+  expect desk.tab.count(css(".rules .brick")) == 8
+  desk.tab.click("How to play")
+  expect desk.tab.has_text(css("dialog"), "Lay a chimney")
+  desk.press("escape")
+  expect desk.tab.count(css("dialog")) == 0
+}
+
+test "the largest yard and its hint fit a small phone" {
+  tab = open_tab("/?yard=12")
+  tab.resize(340, 700)
+  expect not tab.overflows_horizontally(css("html"))
+    and not tab.overflows_horizontally(css(".rack"))
+  tab.click("Hint")
+  expect not tab.overflows_horizontally(css("html"))
 }

@@ -18,19 +18,6 @@ pub view Ending() {
         }
       </h3>
     </div>
-    <ol>
-      for chimney, fall in play.game.falls() key chimney {
-        <li class.down={chimney < show.landed}>
-          paint = paint_for(fall.height)
-          <b style.background-color="rgb({paint.red} {paint.green} {paint.blue})">
-            "{fall.height}"
-          </b>
-          <span>"fell {words.course(fall)}"</span>
-          if play.game.is_fixed[chimney] { <small>"by a hint"</small> }
-        </li>
-      }
-    </ol>
-    <p class="muted">"Drag the yard to look round it."</p>
     <div class="tools">
       <button autofocus on.click={if show.is_over { show.replay() } else { show.skip() }}>
         if show.is_over {
@@ -44,5 +31,18 @@ pub view Ending() {
     <button class="primary" on.click={visit.go_on()}>
       "Next yard"<Icon name={icons.arrow_right}/>
     </button>
+    <ol>
+      for chimney, fall in play.game.falls() key chimney {
+        <li class.down={chimney < show.landed}>
+          paint = paint_for(fall.height)
+          <b style.background-color="rgb({paint.red} {paint.green} {paint.blue})">
+            "{fall.height}"
+          </b>
+          <span>"fell {words.course(fall)}"</span>
+          if play.game.is_fixed[chimney] { <small>"by a hint"</small> }
+        </li>
+      }
+    </ol>
+    <p class="muted">"Drag the yard to look round it."</p>
   </section>
 }

@@ -1,6 +1,7 @@
 // What's beside the map while a yard is being solved.
 import icons { Icon }
 import ./commands { run }
+import ./help { Rules }
 import ./play
 import ./rack { Rack }
 
@@ -38,4 +39,5 @@ pub view Panel() {
       <Icon name={icons.lightbulb}/>"Hint"
     </button>
   </div>
+  <Rules/>
 }

@@ -11,12 +11,15 @@
     linear-gradient(light-dark(#a9c4d3, #2c3c4a), light-dark(#f0e2c8, #5b4d42) 85%);
 }
 
+li { flex: 0 1 2.9rem; min-width: 0 }
+
 button {
   display: grid;
   grid-template-rows: calc(var(--tallest) * var(--storey)) 1.6rem 1.6rem;
   place-items: end center;
   gap: 0;
-  width: 2.9rem;
+  justify-content: center;
+  width: 100%;
   height: auto;
   padding: 0;
 }
@@ -28,7 +31,7 @@ button {
   background:
     linear-gradient(90deg, rgb(255 255 255 / 0.2) 20%, rgb(0 0 0 / 0.22) 80%),
     linear-gradient(#4a2a20 0.3rem, transparent 0),
-    repeating-linear-gradient(#b9553a 0 calc(var(--storey) - 2px), #e9c9a5 0 var(--storey));
+    repeating-linear-gradient(#b9553a 0 calc(var(--storey) * 0.9), #e9c9a5 0 var(--storey));
   clip-path: polygon(12% 0, 88% 0, 88% 0.3rem, 78% 0.3rem, 100% 100%, 0 100%, 22% 0.3rem, 12% 0.3rem);
   transition: opacity 0.3s;
 }
@@ -57,5 +60,6 @@ small {
 small :global(svg) { width: 0.7rem; height: 0.7rem }
 
 @media (max-width: 52rem) {
-  .rack { --storey: calc(2.6rem / var(--tallest)); padding-top: 0.5rem }
+  .rack { --storey: calc(3.4rem / var(--tallest)); padding-top: 0.5rem }
+  .shaft { width: 1rem }
 }
