@@ -9,21 +9,33 @@ import ./hint_card { HintCard }
 import ./panel { Panel }
 import ./picker { Picker }
 import ./play
+import ./saves
 import ./show
+import ./sound { Speaker, WebAudio }
 import ./tutor
 import ./visit
+
+with Speaker = WebAudio {}
 
 view Page() {
   var listener = shortcuts.Listener()
   var is_choosing = false
   var is_reading = false
 
-  <div class="page" on.keydown={if @listener.press(event, commands) is some(order) { run(order) }}>
+  <div
+    class="page"
+    on.pointerup={Speaker.wake()}
+    on.keydown={
+      Speaker.wake()
+      if @listener.press(event, commands) is some(order) { run(order) }
+    }
+  >
     <header>
       <h1>"Where the Chimneys Fell"</h1>
       <button class="ghost" aria-label="Yards" on.click={@is_choosing = true}>
         <Icon name={icons.map}/><span class="wide-only">"Yards"</span>
       </button>
+      <SoundButton/>
       <button
         class="ghost icon"
         aria-label="How to play"
@@ -57,4 +69,12 @@ view Sidebar() {
       <Panel/>
     }
   </aside>
+}
+
+view SoundButton() {
+  label = if saves.is_muted { "Turn the sound on" } else { "Turn the sound off" }
+
+  <button class="ghost icon" aria-label={label} data-tip={label} on.click={saves.toggle_sound()}>
+    <Icon name={if saves.is_muted { icons.volume_x } else { icons.volume_2 }}/>
+  </button>
 }

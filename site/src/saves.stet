@@ -1,4 +1,5 @@
-// What the browser remembers: the plan for each yard, and which yard was open last.
+// What the browser remembers: the plan for each yard, which yard was open last, and whether
+// the sound is off.
 import json { Json }
 import storage
 import ./fall { Fall }
@@ -17,6 +18,11 @@ Notebook is Json
 
 live notebook = storage.slot("chimneys.notebook", Notebook {}, on.outside_change: visit.catch_up())
 live bookmark = storage.slot("chimneys.bookmark", "")
+live muting = storage.slot("chimneys.muted", false)
+
+pub live is_muted = @muting.value
+
+pub fn toggle_sound() { @muting.set(not @is_muted) }
 
 fn record_for(works: Works) -> Record { @notebook.value.records.get(works.code()) else Record {} }
 

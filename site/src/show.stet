@@ -1,5 +1,7 @@
 // Runs the finale's clock while the yard is solved.
 import ./play
+import ./saves
+import ./sound { Speaker }
 import ./timeline
 
 pub var seconds = 0.0
@@ -32,8 +34,16 @@ task run_clock {
     now = await Window.next_frame()
 
     // A hidden tab gets no frames, so a long gap counts as a short one.
-    @seconds += min(now - last_frame, 250.0) / 1000.0
+    advance(min(now - last_frame, 250.0) / 1000.0)
     last_frame = now
+  }
+}
+
+fn advance(elapsed: F64) {
+  next_to_land = @landed
+  @seconds += elapsed
+  if @landed > next_to_land and not saves.is_muted {
+    Speaker.crash(play.yard.heights[next_to_land])
   }
 }
 
