@@ -27,17 +27,17 @@ pub fn Brush.facing(self, at: Point, size: F64, draw: fn()) {
   @pen.restore()
 }
 
+// Adds a shape to fill. It's left open, since closing each shape of a long path is very slow.
 pub fn Brush.outline(self, corners: [(F64, F64)]) {
   for i, (x, y) in corners {
     if i == 0 { @pen.move_to(x, y) } else { @pen.line_to(x, y) }
   }
-
-  @pen.close_path()
 }
 
 pub fn Brush.polygon(self, corners: [(F64, F64)]) {
   @pen.begin_path()
   @outline(corners)
+  @pen.close_path()
 }
 
 pub fn Brush.circle(self, x: F64, y: F64, radius: F64) {

@@ -21,14 +21,15 @@ type Prop = solid(Solid) | marker(Measure)
 
 pub fn FinalePicture.draw(self, pen: CanvasRenderingContext2D) {
   brush = Brush { pen, camera: @camera() }
-  solids = @yard.sheds.flat_map(scenery.shed) + @chimneys() + @heaps()
-  scenery.draw_ground(brush, solids)
+  buildings = @yard.sheds.flat_map(scenery.shed) + @chimneys()
+  scenery.draw_ground(brush, buildings)
   brush.on_ground(() => {
     pen.global_alpha = 1.0 - 0.65 * timeline.swing(@seconds)
     for fall in @falls { chalk.draw_fall(brush, fall) }
   })
 
   eye = brush.camera.toward_eye()
+  solids = buildings + @heaps()
   props = solids.map(it => Prop.solid(it)) + @yard.measures.map(it => Prop.marker(it))
   for prop in props.sorted_by(it => @position(it).dot(eye).ordered_bits()) {
     match prop {

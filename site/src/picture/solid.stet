@@ -53,8 +53,8 @@ pub fn Solid.draw(self, brush: Brush) {
     brush.polygon(face.corners.map(corner => brush.camera.project(corner)))
     brush.fill(shade)
 
-    // The stroke closes the hairline gaps between faces.
-    brush.stroke(shade, 0.8)
+    // A stroke closes the hairline gaps between faces, which only show on something round.
+    if @faces.size > 6 { brush.stroke(shade, 0.8) }
   }
 }
 
