@@ -35,3 +35,11 @@ test "the largest yard and its hint fit a small phone" {
   tab.click("Hint")
   expect not tab.overflows_horizontally(css("html"))
 }
+
+test "random clicks, keys and reloads never break the page" {
+  set_time_limit(120s)
+  desk = first_yard()
+  desk.tab.set_frame_rate(2)
+  desk.drag("E4", "A4")
+  desk.tab.run_random_steps(80)
+}

@@ -9,6 +9,11 @@ import ./show
 import ./tutor
 import ./words
 
+const map_label =
+  "Map of the yard. Move with the arrow keys, and press Enter on a base and then on its tip."
+
+const model_label = "Model of the yard, with its chimneys falling between the sheds."
+
 pub view Board() {
   var canvas: HTMLCanvasElement? = none
   var pixels = 0
@@ -37,7 +42,7 @@ pub view Board() {
     role="application"
     tabindex="0"
     class.model={show.is_on}
-    aria-label="Map of the yard. Move with the arrow keys, and press Enter on a base and then on its tip."
+    aria-label={if show.is_on { model_label } else { map_label }}
     on.keydown={press_key(event)}
     on.mount={watch(element)}
     on.pointerdown={if event.button == 0 { press(event) }}

@@ -81,8 +81,12 @@ pub fn drop() {
 pub fn choose(cell: Cell) {
   if @anchor is some(base) and are_in_line(base, cell) {
     line = aim_at(base, cell) else return drop()
-    if play.lay(line) { let_go() }
-    return
+
+    // A square that's next to the base is most likely the one that was meant as the base.
+    if line.length > 1 {
+      if play.lay(line) { let_go() }
+      return
+    }
   }
 
   @anchor = none

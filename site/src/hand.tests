@@ -36,9 +36,10 @@ test "a click on the base and a click on the tip lay a chimney, and another on t
   expect desk.base("E4") is none and desk.marker("A4") == "short"
 }
 
-test "a click that isn't in line with the chosen base chooses another" {
+test "a click that isn't in line with the chosen base, or is next to it, chooses another" {
   desk = first_yard()
   desk.click("E4")
+  desk.click("B1")
   desk.click("B2")
   desk.click("B5")
   expect desk.message() == "The 3 lies south from B2."

@@ -13,8 +13,7 @@ test "a code that names no works isn't read" {
   expect from_code(each("", "0", "13", "huge-5", "small-", "small--1", "2027-02-30")) is none
 }
 
-test "every numbered yard has a next hint, whichever of its chimneys are already right" {
-  puzzle = level_puzzle(each(1..=12))
+fn expect_hints_throughout(puzzle: Puzzle) {
   count = puzzle.answer.size
 
   // Each bit of `chosen` says whether a chimney is known. With them all, there's nothing to hint.
@@ -23,6 +22,14 @@ test "every numbered yard has a next hint, whichever of its chimneys are already
       List.filled_by(count, i => if (chosen >> i) & 1 == 1 { some(puzzle.answer[i]) } else { none })
     expect next_deduction(puzzle.yard, known) is not none
   }
+}
+
+test "a numbered yard always has a next hint, whichever of its chimneys are already right" {
+  expect_hints_throughout(level_puzzle(each(1..=12)))
+}
+
+test "a yard that's made up always has a next hint too" {
+  expect_hints_throughout(Works.fresh(each(Scale.small, :medium, :large), each(0..6)).puzzle())
 }
 
 test "a yard is made up at each scale, with a different height for each chimney" {
