@@ -1,19 +1,19 @@
 import icons { Icon }
 import widgets/shortcuts
 import widgets/tooltips
-import ./board { Board }
-import ./commands { commands, run }
-import ./ending { Ending }
-import ./help { Controls }
-import ./hint_card { HintCard }
-import ./panel { Panel }
-import ./picker { Picker }
-import ./play
-import ./saves
-import ./show
-import ./sound { Speaker, WebAudio }
-import ./tutor
-import ./visit
+import ./state/commands { commands, run }
+import ./state/play
+import ./state/saves
+import ./state/show
+import ./state/sound { Speaker, WebAudio }
+import ./state/tutor
+import ./state/visit
+import ./views/board { Board }
+import ./views/ending { Ending }
+import ./views/help { Controls }
+import ./views/hint_card { HintCard }
+import ./views/panel { Panel }
+import ./views/picker { Picker }
 
 with Speaker = WebAudio {}
 

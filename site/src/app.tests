@@ -1,6 +1,6 @@
 import test_tabs { css, open_tab }
 import ./page { first_yard }
-import ./grid
+import ./rules/grid
 
 with test_tabs
 

@@ -1,8 +1,8 @@
 // How the page tests find squares on the canvas, and read what's drawn there.
 import test_tabs { BrowserTab, css, open_tab }
-import ./fall { Height }
 import ./picture/colors { Color }
-import ./samples { cell }
+import ./rules/fall { Height }
+import ./rules/samples { cell }
 
 pub fn board() -> Text { css("#board") }
 

@@ -1,6 +1,6 @@
 // A hint draws each placement as an arrowhead, at the edge of its base that it would fall over.
-import ../fall { Fall }
-import ../gesture { aim_of }
+import ../rules/fall { Fall }
+import ../rules/gesture { aim_of }
 import ./brush { Brush }
 import ./chalk { along }
 import ./colors { Color }

@@ -1,9 +1,9 @@
 // Models of a chimney, and of the rubble that it becomes.
 import math { tau }
 import random
-import ../fall { Fall }
-import ../gesture { aim_of }
-import ../grid { Cell }
+import ../rules/fall { Fall }
+import ../rules/gesture { aim_of }
+import ../rules/grid { Cell }
 import ./chalk { along }
 import ./colors { paint_for, rgb }
 import ./solid { Solid, block, loft, rectangle }

@@ -1,9 +1,9 @@
 // The player's plan, as it's marked out on the ground. Everything here is in the yard's
 // coordinates.
 import browser
-import ../fall { Fall }
-import ../gesture { Aim, aim_of }
-import ../grid { Cell }
+import ../rules/fall { Fall }
+import ../rules/gesture { Aim, aim_of }
+import ../rules/grid { Cell }
 import ./brush { Brush }
 import ./colors { Color, paint_for }
 import ./space { Point, center_of }

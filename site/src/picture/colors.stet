@@ -1,5 +1,5 @@
 // The canvas's colors. The yard is a model with its own light, so they're the same in dark mode.
-import ../fall { Height }
+import ../rules/fall { Height }
 
 pub data Color { red: Int, green: Int, blue: Int }
 

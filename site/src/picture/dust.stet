@@ -2,9 +2,9 @@
 import browser
 import math { tau }
 import random
-import ../fall { Fall, loads_at_step }
-import ../gesture { aim_of }
-import ../timeline { progress }
+import ../rules/fall { Fall, loads_at_step }
+import ../rules/gesture { aim_of }
+import ../rules/timeline { progress }
 import ./brush { Brush }
 import ./chalk { along }
 import ./colors { Color, rgb }

@@ -1,18 +1,18 @@
 // The solved yard as a model, in which the chimneys stand again and then come down.
 import browser
-import ../fall { Fall }
-import ../grid { Cell }
-import ../timeline { eased, lands_at, progress }
-import ../yard { Measure, Yard }
+import ../rules/fall { Fall }
+import ../rules/grid { Cell }
+import ../rules/timeline { eased, lands_at, progress }
+import ../rules/yard { Measure, Yard }
 import ./brickwork
 import ./brush { Brush }
 import ./chalk
+import ./colors
 import ./dust
 import ./markers { draw_marker }
 import ./scenery
 import ./solid { Solid }
 import ./space { Camera, Point, center_of, map_camera }
-import ./colors
 
 // `turn` is how far the player has spun the model, in radians.
 pub data FinalePicture { yard: Yard, falls: List<Fall>, seconds: F64, turn: F64 }

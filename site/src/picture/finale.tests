@@ -1,7 +1,7 @@
 import test_tabs { wait }
 import ../page { Desk, board, solved_first_yard }
-import ../samples { cell, fall_of }
-import ../works
+import ../rules/samples { cell, fall_of }
+import ../rules/works
 import ./colors { Color }
 
 with test_tabs

@@ -1,9 +1,9 @@
 // The yard from above, as it looks while it's being solved.
 import browser
-import ../fall { Fall }
-import ../gesture { Aim }
-import ../grid { Cell }
-import ../yard { Plan, Yard, rubble_on }
+import ../rules/fall { Fall }
+import ../rules/gesture { Aim }
+import ../rules/grid { Cell }
+import ../rules/yard { Plan, Yard, rubble_on }
 import ./arrows
 import ./brush { Brush }
 import ./chalk

@@ -2,7 +2,7 @@
 import browser
 import math { tau }
 import random
-import ../grid { Cell, Side }
+import ../rules/grid { Cell, Side }
 import ./brush { Brush }
 import ./colors { rgb }
 import ./solid { Solid, block, loft, rectangle }

@@ -1,5 +1,5 @@
 // Points in the yard, measured in squares, and the camera that puts them on the canvas.
-import ../grid { Cell, Side }
+import ../rules/grid { Cell, Side }
 
 // The canvas is drawn as a square of this many units, whatever its size on the screen.
 pub const canvas_size = 1000.0

@@ -1,6 +1,6 @@
 import test_tabs { open_blank_tab, open_tab, wait }
-import ./grid
-import ./page { Desk, first_yard, solved_first_yard }
+import ../page { Desk, first_yard, solved_first_yard }
+import ../rules/grid
 
 with test_tabs
 

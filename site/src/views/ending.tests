@@ -1,5 +1,5 @@
 import test_tabs { css, wait }
-import ./page { board, first_yard, solved_first_yard }
+import ../page { board, first_yard, solved_first_yard }
 
 with test_tabs
 

@@ -1,6 +1,6 @@
 import ./samples { cell, crossing, fall_of, yard_of }
-import ./yard { Measure }
 import ./works
+import ./yard { Measure }
 
 fn measure(name: Str, total: Size) -> Measure { Measure { cell: cell(name), total } }
 

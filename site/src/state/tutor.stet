@@ -1,10 +1,10 @@
 // The hint that's open, if there's one.
-import ./deduction { Failure }
-import ./lesson { Lesson }
-import ./picture/arrows
-import ./picture/space { Point }
+import ../picture/arrows
+import ../picture/space { Point }
+import ../rules/deduction { Failure }
+import ../rules/lesson { Lesson }
+import ../rules/reasons
 import ./play
-import ./reasons
 
 pub var lesson: Lesson? = none
 

@@ -1,11 +1,11 @@
 // Opens the yard that the address names.
 import router
-import ./game { Game }
+import ../rules/game { Game }
+import ../rules/works { LevelNumber, Scale, Works, from_code }
 import ./hand
 import ./play
 import ./saves
 import ./tutor
-import ./works { LevelNumber, Scale, Works, from_code }
 
 pub var is_surveying = false
 var has_opened = false

@@ -1,11 +1,11 @@
 // What's beside the model once a yard is solved.
 import icons { Icon }
-import ./commands { run }
-import ./picture/colors { paint_for }
-import ./play
-import ./show
-import ./visit
-import ./words
+import ../picture/colors { paint_for }
+import ../rules/words
+import ../state/commands { run }
+import ../state/play
+import ../state/show
+import ../state/visit
 
 pub view Ending() {
   <section class="ending" aria-label="Solved">

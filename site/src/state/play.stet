@@ -1,11 +1,11 @@
 // The yard that's open, and what the player has done in it.
 import extra/undo { History }
-import ./game { Game, Refusal }
-import ./gesture { Aim }
-import ./lesson { Lesson }
+import ../rules/game { Game, Refusal }
+import ../rules/gesture { Aim }
+import ../rules/lesson { Lesson }
+import ../rules/words
+import ../rules/works { Works }
 import ./saves
-import ./words
-import ./works { Works }
 
 pub var works = Works.numbered(1)
 pub var game = Game(Works.numbered(1).puzzle())

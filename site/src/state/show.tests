@@ -1,6 +1,6 @@
 import test_tabs { wait }
-import ./fall { Height }
-import ./page { solved_first_yard }
+import ../page { solved_first_yard }
+import ../rules/fall { Height }
 
 data QuietSpeaker {}
 

@@ -1,13 +1,13 @@
 // The canvas, and the pointer and the keys on it.
 import browser
-import ./grid { Cell }
-import ./hand
-import ./picture/space { Point, canvas_size, map_point }
-import ./play
-import ./scene
-import ./show
-import ./tutor
-import ./words
+import ../picture/space { Point, canvas_size, map_point }
+import ../rules/grid { Cell }
+import ../rules/words
+import ../state/hand
+import ../state/play
+import ../state/scene
+import ../state/show
+import ../state/tutor
 
 const map_label =
   "Map of the yard. Move with the arrow keys, and press Enter on a base and then on its tip."

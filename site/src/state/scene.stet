@@ -1,14 +1,14 @@
 // Chooses what the canvas shows.
-import ./fall { Fall }
-import ./game { Refusal }
-import ./gesture { Aim }
-import ./grid { Cell, Heading }
+import ../picture/finale { FinalePicture }
+import ../picture/map { MapPicture }
+import ../rules/fall { Fall }
+import ../rules/game { Refusal }
+import ../rules/gesture { Aim }
+import ../rules/grid { Cell, Heading }
+import ../rules/lesson { Lesson }
+import ../rules/reasons
 import ./hand
-import ./lesson { Lesson }
-import ./picture/finale { FinalePicture }
-import ./picture/map { MapPicture }
 import ./play
-import ./reasons
 import ./show
 import ./tutor
 

@@ -1,7 +1,7 @@
 import test_tabs { css }
-import ./grid
-import ./page { Desk, board, first_yard }
-import ./picture/colors { Color }
+import ../page { Desk, board, first_yard }
+import ../picture/colors { Color }
+import ../rules/grid
 
 with test_tabs
 

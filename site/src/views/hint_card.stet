@@ -1,9 +1,9 @@
 // A hint's argument, a page at a time.
 import icons { Icon }
-import ./lesson { Lesson, topic_of }
-import ./play
-import ./reasons
-import ./tutor
+import ../rules/lesson { Lesson, topic_of }
+import ../rules/reasons
+import ../state/play
+import ../state/tutor
 
 pub view HintCard(lesson: Lesson) {
   live footing = reasons.footing(lesson.deduction, play.game)

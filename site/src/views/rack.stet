@@ -1,11 +1,11 @@
 // The list of chimneys. Each one stands here until it's laid on the map.
 import icons { Icon }
-import ./fall { Fall, Height }
-import ./grid { Heading }
-import ./hand
-import ./picture/colors { paint_for }
-import ./play
-import ./words
+import ../picture/colors { paint_for }
+import ../rules/fall { Fall, Height }
+import ../rules/grid { Heading }
+import ../rules/words
+import ../state/hand
+import ../state/play
 
 table arrow(heading: Heading) -> Str {
   :north => "↑"

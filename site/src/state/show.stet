@@ -1,8 +1,8 @@
 // Runs the finale's clock while the yard is solved.
+import ../rules/timeline
 import ./play
 import ./saves
 import ./sound { Speaker }
-import ./timeline
 
 pub var seconds = 0.0
 pub var turn = 0.0

@@ -2,12 +2,12 @@
 import icons { Icon }
 import locale
 import widgets/dialog
-import ./levels { Level, levels }
-import ./play
-import ./saves
-import ./visit
-import ./works { LevelNumber, Scale, Works, recipe }
-import ./yard { read_map }
+import ../rules/levels { Level, levels }
+import ../rules/works { LevelNumber, Scale, Works, recipe }
+import ../rules/yard { read_map }
+import ../state/play
+import ../state/saves
+import ../state/visit
 
 pub view Picker(on.close) {
   var today = locale.local_date(Clock.now())

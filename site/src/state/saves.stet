@@ -2,11 +2,11 @@
 // the sound is off.
 import json { Json }
 import storage
-import ./fall { Fall }
-import ./game { Game }
-import ./puzzle { Puzzle }
+import ../rules/fall { Fall }
+import ../rules/game { Game }
+import ../rules/puzzle { Puzzle }
+import ../rules/works { Works }
 import ./visit
-import ./works { Works }
 
 // A yard stays ticked off even if it's started over.
 data Record { falls: List<Fall> = [], fixed: List<Fall> = [], was_solved: Bool = false }

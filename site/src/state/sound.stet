@@ -1,7 +1,7 @@
 // The noise of a chimney hitting the ground.
 import browser
 import random
-import ./fall { Height }
+import ../rules/fall { Height }
 
 // It's a port so that a test can hear it.
 pub port Speaker {

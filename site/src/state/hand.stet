@@ -1,9 +1,9 @@
 // The move that the player is in the middle of. A fall is either dragged from its base to its tip,
 // or made by choosing one and then the other.
-import ./gesture { Aim, aim_at, are_in_line }
-import ./grid { Cell, Heading }
+import ../rules/gesture { Aim, aim_at, are_in_line }
+import ../rules/grid { Cell, Heading }
+import ../rules/words
 import ./play
-import ./words
 
 data Press { pointer: Int, from: Cell, is_drag: Bool = false }
 

@@ -1,8 +1,8 @@
 // What's beside the map while a yard is being solved.
 import icons { Icon }
-import ./commands { run }
+import ../state/commands { run }
+import ../state/play
 import ./help { Rules }
-import ./play
 import ./rack { Rack }
 
 pub view Panel() {

@@ -2,8 +2,8 @@
 import icons { Icon }
 import widgets/dialog
 import widgets/shortcuts
-import ./commands { commands }
-import ./fall { loads_at_step }
+import ../rules/fall { loads_at_step }
+import ../state/commands { commands }
 
 pub view Rules() {
   <section class="rules" aria-label="Rules">

@@ -1,5 +1,5 @@
 import test_tabs { css }
-import ./page { board, first_yard }
+import ../page { board, first_yard }
 
 with test_tabs
 

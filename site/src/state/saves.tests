@@ -1,5 +1,5 @@
 import test_tabs { css, open_blank_tab, open_tab, wait }
-import ./page { Desk, first_yard, solved_first_yard }
+import ../page { Desk, first_yard, solved_first_yard }
 
 with test_tabs
 
