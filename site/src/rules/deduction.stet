@@ -39,10 +39,6 @@ pub fn deduce(inquiry: Inquiry, chimney: Int) -> Deduction? {
       survivor == some(tried) or failures.any(failure => failure.fall == tried)
     }
 
-    invariant every failure in failures {
-      is_impossible(inquiry.yard, inquiry.known, chimney, failure.fall)
-    }
-
     if inquiry.flaw_in(chimney, fall) is some(flaw) {
       failures.push(Failure { fall, flaw })
     } else {

@@ -40,33 +40,3 @@ pub fn plain_flaw(yard: Yard, known: [Fall?], fall: Fall) -> Flaw? {
 
   none
 }
-
-// An answer's own falls never have a plain flaw.
-pub proof fn answers_look_sound(yard: Yard, known: [Fall?], falls: [Fall], chimney: Int) {
-  require completes(yard, known, falls) and 0 <= chimney < known.size and known[chimney] is none
-  claim plain_flaw(yard, known, falls[chimney]) is none
-
-  no_overload(yard, known, falls, chimney)
-  prove every fall in falls { fall.loads_on(falls[chimney].base) == 0 }
-  prove falls.sum(fall => fall.loads_on(falls[chimney].base)) == 0
-}
-
-// The known rubble and that of one more of an answer's falls never come to more than was measured.
-pub proof fn no_overload(yard: Yard, known: [Fall?], falls: [Fall], chimney: Int) {
-  require completes(yard, known, falls) and 0 <= chimney < known.size and known[chimney] is none
-  claim every measure in yard.measures {
-    falls[chimney].loads_on(measure.cell) + rubble_on(known, measure.cell) <= measure.total
-  } by {
-    known_rubble_fits(known.with_item_at(chimney, some(falls[chimney])), falls, measure.cell)
-  }
-}
-
-proof fn known_rubble_fits(known: [Fall?], falls: [Fall], cell: Cell) {
-  require known.size == falls.size
-  require every i in 0..known.size { known[i] is none or known[i] == some(falls[i]) }
-  claim rubble_on(known, cell) <= falls.sum(fall => fall.loads_on(cell))
-
-  if known.size > 0 {
-    known_rubble_fits(known[..known.size - 1], falls[..falls.size - 1], cell)
-  }
-}

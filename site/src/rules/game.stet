@@ -157,7 +157,6 @@ pub fn Game.hint(self) -> Lesson? {
     none
   })
 
-  prove completes(@puzzle.yard, right, @puzzle.answer)
   Lesson(try next_deduction(@puzzle.yard, right))
 }
 

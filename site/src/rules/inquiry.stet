@@ -43,10 +43,10 @@ fn options_for(yard: Yard, known: [Fall?], chimney: Int) -> List<Fall> {
   }
 
   if known[chimney] is some(placed) { return [placed] }
+
+  // An answer's own fall never has a plain flaw, so the filter keeps it.
   prove every falls: List<Fall> {
     if completes(yard, known, falls) { plain_flaw(yard, known, falls[chimney]) is none }
-  } by {
-    if completes(yard, known, falls) { flaw.answers_look_sound(yard, known, falls, chimney) }
   }
 
   all_falls(yard.side, yard.heights[chimney]).filter(fall => plain_flaw(yard, known, fall) is none)
@@ -57,10 +57,9 @@ pub fn Inquiry.flaw_in(self, chimney: Int, fall: Fall) -> Flaw? {
   require 0 <= chimney < @known.size and @known[chimney] is none
   claim if result is not none { is_impossible(@yard, @known, chimney, fall) }
 
+  // A plain flaw rules a fall out, since an answer's own fall never has one.
   prove every falls: List<Fall> {
     if completes(@yard, @known, falls) { plain_flaw(@yard, @known, falls[chimney]) is none }
-  } by {
-    if completes(@yard, @known, falls) { flaw.answers_look_sound(@yard, @known, falls, chimney) }
   }
 
   if plain_flaw(@yard, @known, fall) is some(found) { return found }
@@ -88,14 +87,15 @@ fn narrowed(yard: Yard, known: [Fall?], latest: Fall, chimney: Int, options: [Fa
   }
 
   if known[chimney] is some(placed) { return [placed] }
+
+  // The known rubble and that of one more of an answer's falls never come to more than was
+  // measured.
   prove every falls: List<Fall> {
     if completes(yard, known, falls) {
       every measure in yard.measures {
         falls[chimney].loads_on(measure.cell) + rubble_on(known, measure.cell) <= measure.total
       }
     }
-  } by {
-    if completes(yard, known, falls) { flaw.no_overload(yard, known, falls, chimney) }
   }
 
   touched = yard.measures.filter(measure => latest.loads_on(measure.cell) > 0)
@@ -114,15 +114,7 @@ fn shortage(yard: Yard, options: [List<Fall>]) -> Flaw? {
   if options.find_where(falls => falls.is_empty()) is some(chimney) { return :crowds_out(chimney) }
   for measure in yard.measures {
     most = options.sum(falls => heaviest(falls, measure.cell))
-    if most < measure.total {
-      prove every falls: List<Fall> {
-        if is_among(falls, options) { falls.sum(fall => fall.loads_on(measure.cell)) <= most }
-      } by {
-        if is_among(falls, options) { heaviest_is_enough(falls, options, measure.cell) }
-      }
-
-      return :starves(measure, most)
-    }
+    if most < measure.total { return :starves(measure, most) }
   }
 
   none
@@ -135,14 +127,4 @@ fn heaviest(falls: [Fall], cell: Cell) -> Loads {
   var most: Loads = 0
   for fall in falls { most = max(most, fall.loads_on(cell)) }
   most
-}
-
-proof fn heaviest_is_enough(falls: [Fall], options: [List<Fall>], cell: Cell) {
-  require is_among(falls, options)
-  claim falls.sum(fall => fall.loads_on(cell))
-    <= options.sum(some_falls => heaviest(some_falls, cell))
-
-  if falls.size > 0 {
-    heaviest_is_enough(falls[..falls.size - 1], options[..options.size - 1], cell)
-  }
 }

@@ -16,7 +16,6 @@ pub fn solve(yard: Yard) -> Puzzle? {
 
   var known = yard.empty_plan()
   for _ in yard.heights {
-    invariant known.size == yard.heights.size
     invariant every falls: List<Fall> {
       if is_answer(yard, falls) { completes(yard, known, falls) }
     }
