@@ -151,21 +151,25 @@ pub fn Game.hint(self) -> Lesson? {
       and @plan[found.chimney] != some(found.fall)
   }
 
-  right: Plan = List.filled_by(@plan.size, i => if @plan[i] == some(@puzzle.answer[i]) {
-    @plan[i]
-  } else {
-    none
-  })
+  var right = @puzzle.yard.empty_plan()
+  for i, fall in @puzzle.answer {
+    if @plan[i] == some(fall) { right[i] = fall }
+  }
 
   Lesson(try next_deduction(@puzzle.yard, right))
 }
 
 // Whether a deduction is about this yard, and takes nothing for granted that isn't true.
 fn Game.can_rely_on(self, found: Deduction) -> Bool {
-  found.yard == @puzzle.yard
-    and List
-      .filled_by(@plan.size, i => i)
-      .all(i => found.known[i] is none or found.known[i] == some(@puzzle.answer[i]))
+  claim result
+    == (found.yard == @puzzle.yard and completes(found.yard, found.known, @puzzle.answer))
+
+  if found.yard != @puzzle.yard { return false }
+  for i, placed in found.known {
+    if placed is some(fall) and fall != @puzzle.answer[i] { return false }
+  }
+
+  true
 }
 
 // Fixes a hint's chimney once the hint has been shown to its end, and lifts any that's in its way.
@@ -184,7 +188,6 @@ pub fn Game.fix(edit self, lesson: Lesson) -> Bool {
   }
 
   if not lesson.is_concluded() or not @can_rely_on(lesson.deduction) { return false }
-  prove completes(@puzzle.yard, lesson.deduction.known, @puzzle.answer)
   @settle(lesson.deduction.chimney)
   true
 }

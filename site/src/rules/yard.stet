@@ -16,6 +16,8 @@ pub fn Yard.shed_under(self, fall: Fall) -> Cell? { @sheds.first_where(shed => f
 
 // Whether a fall stays on the map and misses every shed.
 pub fn Yard.has_room_for(self, fall: Fall) -> Bool {
+  claim result == (fall.is_within(@side) and (every shed in @sheds { not fall.touches(shed) }))
+
   fall.is_within(@side) and not @sheds.any(shed => fall.touches(shed))
 }
 
