@@ -2,6 +2,7 @@
 import test_tabs { BrowserTab, css, open_tab }
 import ./picture/colors { Color }
 import ./rules/fall { Height }
+import ./rules/grid { Side }
 import ./rules/samples { cell }
 
 pub fn board() -> Text { css("#board") }
@@ -109,3 +110,10 @@ pub fn solved_first_yard() -> Desk {
 }
 
 pub fn Desk.title(self) -> Text { @tab.texts(css("aside h2")).join("") }
+
+// The squares that have a frame of this color, so far from their middles.
+pub fn Desk.framed(self, color: Color, radius: F64) -> List<Text> {
+  grid.all_cells(Side.of(@side) else panic("no map is that size"))
+    .map(square => square.name())
+    .filter(name => [-radius, radius].all(east => @color(name, east: east, south: 0.2) == color))
+}

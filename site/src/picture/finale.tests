@@ -33,3 +33,11 @@ test "the chimneys stand on their bases, and then leave heaps on just the square
   expect heaps_drawn(desk, 10.4) == ["B3", "A4", "B4", "C4", "D4", "B5"]
   expect not is_brick(color_over(desk, "E4", 2.5, 10.4))
 }
+
+test "a square's rubble, which its marker and its heap both show, grows as each chimney lands" {
+  falls = [fall_of(3, "B2", :south), fall_of(4, "E4", :west)]
+  yard = works.Works.numbered(1).puzzle().yard
+  moments = [lands_at(0) - 0.01, lands_at(0), lands_at(1)]
+  pictures = moments.map(seconds => FinalePicture { yard, falls, seconds, turn: 0.0 })
+  expect pictures.map(picture => picture.rubble_on(cell("B4"))) == [0, 2, 4]
+}

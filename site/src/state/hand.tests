@@ -1,5 +1,6 @@
 import test_tabs
 import ../page { board, first_yard }
+import ../picture/colors
 
 with test_tabs
 
@@ -83,4 +84,23 @@ test "a finger lays a chimney, whatever a second finger does, unless it's interr
   desk.tab.finger_up(finger: 2)
   desk.tab.finger_up()
   expect desk.message() == "The 4 lies west from E4."
+}
+
+test "a chosen base shows where each chimney's tip could land, and a refused drag shows why" {
+  desk = first_yard()
+  desk.click("E4")
+  expect desk.framed(colors.paint_for(3), 0.42) == ["E1", "B4"]
+  expect desk.framed(colors.paint_for(4), 0.42) == ["A4"]
+  desk.stretch("B2", "E2")
+  expect desk.framed(colors.bad, 0.475) == ["D2"]
+}
+
+test "a chosen base is forgotten in another yard" {
+  desk = first_yard()
+  desk.click("E4")
+  desk.tab.click("Yards")
+  desk.tab.click("2. Claypit Lane")
+  desk.tab.back()
+  desk.click("A4")
+  expect desk.message() == "If a chimney stood on A4, where did its tip land?"
 }

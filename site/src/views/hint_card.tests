@@ -107,3 +107,12 @@ test "a hint sets aside a chimney that's wrong, and lifts it if it's in the way"
   desk.tab.click("Fix it there")
   expect desk.message() == "The 4 is fixed west from E4. That took the 3 off the map."
 }
+
+test "stepping back from the first placement goes to the last, and the square to blame is framed" {
+  desk = first_yard()
+  desk.tab.click("Hint")
+  expect desk.framed(colors.bad, 0.475) == ["D2"]
+  desk.tab.click("Previous placement")
+  expect shown(desk, ".spotlight small") == "Red arrow 92 of 92"
+  expect desk.framed(colors.bad, 0.475).is_empty()
+}
