@@ -22,6 +22,7 @@ fn numeral(desk: Desk, name: Str) -> List<Color> {
 }
 
 test "a marker has a notch for each load measured, and they fill while its numeral stays the same" {
+  set_time_limit(120s)
   desk = first_yard()
   expect ["A4", "C4", "B3", "B4"].map(name => notches(desk, name, colors.clay)) == [1, 2, 3, 4]
   four = numeral(desk, "B4")

@@ -79,5 +79,13 @@ pub fn all_falls(side: Side, height: Height) -> List<Fall> {
     result.has(fall) == (fall.height == height and fall.base.column < side and fall.base.row < side)
   }
 
-  grid.all_cells(side).flat_map(base => Heading.all.map(heading => Fall { base, heading, height }))
+  grid.all_cells(side).flat_map(base => falls_from(base, height))
+}
+
+pub fn falls_from(base: Cell, height: Height) -> List<Fall> {
+  claim every fall: Fall {
+    result.has(fall) == (fall.base == base and fall.height == height)
+  }
+
+  Heading.all.map(heading => Fall { base, heading, height })
 }

@@ -1,10 +1,10 @@
 // Chooses what the canvas shows.
 import ../picture/finale { FinalePicture }
 import ../picture/map { MapPicture }
-import ../rules/fall { Fall }
+import ../rules/fall { Fall, falls_from }
 import ../rules/game { Refusal }
 import ../rules/gesture { Aim }
-import ../rules/grid { Cell, Heading }
+import ../rules/grid { Cell }
 import ../rules/lesson { Lesson }
 import ../rules/reasons
 import ./hand
@@ -46,7 +46,7 @@ fn plan_picture() -> MapPicture {
     yard: play.yard,
     plan: play.game.plan,
     anchor: hand.anchor,
-    targets: falls_from(hand.anchor),
+    targets: targets_for(hand.anchor),
     cursor: hand.cursor,
   }
 
@@ -63,10 +63,10 @@ fn plan_picture() -> MapPicture {
   map
 }
 
-fn falls_from(anchor: Cell?) -> List<Fall> {
+fn targets_for(anchor: Cell?) -> List<Fall> {
   base = anchor else return []
   play.yard.heights
-    .flat_map(height => Heading.all.map(heading => Fall { base, heading, height }))
+    .flat_map(height => falls_from(base, height))
     .filter(fall => play.game.refusal(fall) is none)
 }
 

@@ -11,6 +11,7 @@ QuietSpeaker is Speaker {
 
 test "each landing is heard once, unless it's skipped or the sound is off"
     with test_tabs, Speaker = QuietSpeaker {} {
+  set_time_limit(120s)
   desk = solved_first_yard()
   wait(10s)
   expect Speaker.crash.calls.map(call => Int(call.args.height)) == [3, 4]

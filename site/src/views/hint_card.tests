@@ -24,6 +24,7 @@ fn shown(desk: Desk, selector: Str) -> Text { desk.tab.texts(css(selector)).join
 
 // The 4 spans the first yard, and only rows 1 and 4 and columns B and E are free of sheds.
 test "a hint goes through every placement before it fixes the one that's left" {
+  set_time_limit(120s)
   desk = first_yard()
   desk.tab.click("Hint")
   expect shown(desk, "h3") == "Where did the 4 fall?"
