@@ -32,3 +32,14 @@ pub fn crossing() -> Yard {
 pub fn crossing_answer() -> List<Fall> { [fall_of(3, "C1", :south), fall_of(4, "A3", :east)] }
 
 pub fn crossing_puzzle() -> Puzzle { solve(crossing()) else panic("the sample can't be solved") }
+
+// Draws a yard in the way that `yard_of` reads it.
+pub fn map_of(yard: Yard) -> Text {
+  marks = grid.all_cells(yard.side).map(square => mark_on(yard, square))
+  marks.chunks(yard.side).map(row => row.join(" ")).join("\n")
+}
+
+fn mark_on(yard: Yard, square: Cell) -> Text {
+  if yard.sheds.has(square) { return "#" }
+  if yard.measures.first_where(it => it.cell == square) is some(it) { "{it.total}" } else { "." }
+}

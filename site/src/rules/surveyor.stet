@@ -8,7 +8,8 @@ import ./yard { Measure, Yard }
 // `measures` is how few measurements to aim for. A yard keeps more if it needs them.
 pub data Recipe { side: Side, heights: List<Height>, sheds: Size, measures: Size }
 
-// The same recipe and seed always give the same puzzle.
+// The same recipe and seed always give the same puzzle. Links and saves rely on that from one
+// version to the next, so links.tests refuses any change here that gives a seed another yard.
 pub fn survey(recipe: Recipe, seed: Int) -> Puzzle {
   var rng = random.new(seed)
   loop {

@@ -54,3 +54,40 @@ test "the game can be played when the save is unreadable, or nothing can be save
   desk.drag("E4", "A4")
   expect desk.rack() == ["3", "4E4←"]
 }
+
+// As the first version wrote it. The 4 is fixed in yard 1, the daily yard is solved but for its 7,
+// and yard 2 was solved and then started over.
+const first_notebook = """
+  \{"records": \{
+    "1": \{
+      "falls": [
+        \{"base": \{"column": 4, "row": 2}, "heading": "west", "height": 3},
+        \{"base": \{"column": 4, "row": 3}, "heading": "west", "height": 4}],
+      "fixed": [\{"base": \{"column": 4, "row": 3}, "heading": "west", "height": 4}],
+      "was_solved": false},
+    "2": \{"falls": [], "fixed": [], "was_solved": true},
+    "2027-01-08": \{
+      "falls": [
+        \{"base": \{"column": 1, "row": 1}, "heading": "south", "height": 3},
+        \{"base": \{"column": 6, "row": 1}, "heading": "west", "height": 4},
+        \{"base": \{"column": 0, "row": 7}, "heading": "north", "height": 5},
+        \{"base": \{"column": 2, "row": 7}, "heading": "north", "height": 6}],
+      "fixed": [],
+      "was_solved": false}}}
+  """
+
+test "a save from the first version still opens in its own yards, and can be finished" {
+  desk = Desk { tab: open_blank_tab(), side: 8 }
+  desk.tab.store(:local, "chimneys.notebook", first_notebook)
+  desk.tab.store(:local, "chimneys.bookmark", `"2027-01-08"`)
+  desk.tab.visit("/")
+  wait(1s)
+  expect desk.rack() == ["3B2↓", "4G2←", "5A8↑", "6C8↑", "7"]
+  desk.drag("H5", "A5")
+  expect desk.tab.is_visible("Solved. Stand well back!")
+  desk.tab.visit("/?yard=1")
+  expect desk.tab.is_visible("Lift the 3, which lies west from E3")
+  expect desk.tab.is_visible("The 4, fixed west from E4")
+  desk.tab.click("Yards")
+  expect desk.tab.count(css(".solved")) == 1 and desk.tab.is_visible("2. Claypit Lane, solved")
+}
