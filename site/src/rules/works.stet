@@ -37,6 +37,9 @@ pub fn from_code(code: Str) -> Works? {
   :fresh(try Scale.from_name(scale), try Seed.of(try seed.to_int()))
 }
 
+// So no two yards share a code, which is also the key of a yard's save.
+pub proof fn a_code_reads_back(works: Works) { claim from_code(works.code()) == some(works) }
+
 pub fn Works.title(self) -> Text {
   match self {
     :numbered(number) => "{number}. {levels[number - 1].name}"
@@ -49,9 +52,15 @@ pub fn Works.title(self) -> Text {
 pub fn Works.puzzle(self) -> Puzzle {
   match self {
     :numbered(number) => level_puzzle(number)
-    :daily(date) => survey(recipe(:medium), date.year * 10_000 + date.month * 100 + date.day)
+    :daily(date) => survey(recipe(:medium), seed_for(date))
     :fresh(scale, seed) => survey(recipe(scale), seed)
   }
+}
+
+fn seed_for(date: time.Date) -> Int { date.year * 10_000 + date.month * 100 + date.day }
+
+pub proof fn each_day_has_its_own_seed(one: time.Date, other: time.Date) {
+  claim (seed_for(one) == seed_for(other)) == (one == other)
 }
 
 fn level_puzzle(number: LevelNumber) -> Puzzle {

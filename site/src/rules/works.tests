@@ -1,4 +1,5 @@
 import ./deduction { next_deduction }
+import ./samples { map_of }
 
 expect LevelNumber.of(levels.size) is not none and LevelNumber.of(levels.size + 1) is none
 
@@ -7,6 +8,19 @@ test "a code names the works that it came from" (number: LevelNumber, scale: Sca
   for works in [Works.numbered(number), :fresh(scale, seed), :daily(date)] {
     expect from_code(works.code()) == some(works)
   }
+}
+
+test "a day's code names that day" (date: time.Date) {
+  expect from_code(Works.daily(date).code()) == some(:daily(date))
+}
+
+// Seeds that differ could still give one yard, so this looks at the yards themselves.
+test "each day has its own yard, even the same day of another month or year" {
+  first = time.Date.parse("2027-01-01") else panic("that's a date")
+  dates = List.filled_by(31, days => first.plus_days(days))
+    + List.filled_by(24, months => first.plus_months(months + 1))
+  maps = dates.map(date => map_of(Works.daily(date else panic("that's a date")).puzzle().yard))
+  expect Set.of(maps).size == 31 + 24
 }
 
 test "a code that names no works isn't read" {
