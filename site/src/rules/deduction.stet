@@ -1,6 +1,6 @@
 // Pins a chimney down by ruling out every other way that it could have fallen.
 import ./fall { Fall, all_falls }
-import ./flaw { Flaw, completes }
+import ./flaw { Flaw, completes, is_true }
 import ./inquiry { Inquiry, is_impossible }
 import ./yard { Plan, Yard }
 
@@ -19,6 +19,11 @@ pub type Deduction {
   // Every other placement of the chimney, from any square in any direction, has a reason.
   claim every other in all_falls(@yard.side, @yard.heights[@chimney]) {
     other == @fall or @failures.any(failure => failure.fall == other)
+  }
+  // Each reason is true of its placement, which is one of this chimney's.
+  claim every failure in @failures {
+    failure.fall.height == @yard.heights[@chimney]
+      and is_true(@yard, @known, @chimney, failure.fall, failure.flaw)
   }
   // No placement that's said to fail is part of an answer.
   claim every failure in @failures { is_impossible(@yard, @known, @chimney, failure.fall) }

@@ -1,6 +1,6 @@
 // Rules out a placement by asking what it would leave for the other chimneys.
 import ./fall { Fall, Loads, all_falls }
-import ./flaw { Flaw, completes, plain_flaw }
+import ./flaw { Flaw, completes, fits, is_choice, is_option, is_true, plain_flaw }
 import ./grid { Cell }
 import ./yard { Plan, Yard, is_answer, rubble_on }
 
@@ -9,6 +9,16 @@ type Options = List<List<Fall>>
 
 spec fn is_among(falls: [Fall], options: [List<Fall>]) -> Bool {
   falls.size == options.size and (every i in 0..falls.size { options[i].has(falls[i]) })
+}
+
+// Whether these are all of each chimney's options, and nothing else.
+spec fn are_options(yard: Yard, known: [Fall?], options: [List<Fall>]) -> Bool {
+  options.size == known.size
+    and (every chimney in 0..options.size {
+      every fall: Fall {
+        options[chimney].has(fall) == is_option(yard, known, chimney, fall)
+      }
+    })
 }
 
 // Whether no answer that builds on `known` has the chimney fall this way.
@@ -24,6 +34,7 @@ pub type Inquiry {
   pub readonly options: Options,
 }
   claim @known.size == @yard.heights.size and @options.size == @known.size
+  claim are_options(@yard, @known, @options)
   claim every falls: List<Fall> {
     if completes(@yard, @known, falls) { is_among(falls, @options) }
   }
@@ -38,6 +49,7 @@ pub fn Inquiry.new(yard: Yard, known: [Fall?]) -> Inquiry {
 
 fn options_for(yard: Yard, known: [Fall?], chimney: Int) -> List<Fall> {
   require known.size == yard.heights.size and 0 <= chimney < known.size
+  claim every fall: Fall { result.has(fall) == is_option(yard, known, chimney, fall) }
   claim every falls: List<Fall> {
     if completes(yard, known, falls) { result.has(falls[chimney]) }
   }
@@ -56,6 +68,7 @@ fn options_for(yard: Yard, known: [Fall?], chimney: Int) -> List<Fall> {
 pub fn Inquiry.flaw_in(self, chimney: Int, fall: Fall) -> Flaw? {
   require 0 <= chimney < @known.size and @known[chimney] is none
   claim if result is not none { is_impossible(@yard, @known, chimney, fall) }
+  claim if result is some(flaw) { is_true(@yard, @known, chimney, fall, flaw) }
 
   // A plain flaw rules a fall out, since an answer's own fall never has one.
   prove every falls: List<Fall> {
@@ -69,19 +82,52 @@ pub fn Inquiry.flaw_in(self, chimney: Int, fall: Fall) -> Flaw? {
 // The options that would be left if the chimney fell this way.
 fn Inquiry.options_after(self, chimney: Int, fall: Fall) -> Options {
   require 0 <= chimney < @known.size and @known[chimney] is none
+  claim if fits(@yard, @known, fall) {
+    are_options(@yard, @known.with_item_at(chimney, some(fall)), result)
+  }
+
   claim every falls: List<Fall> {
     if completes(@yard, @known, falls) and falls[chimney] == fall { is_among(falls, result) }
   }
 
   var supposed = @known
   supposed[chimney] = fall
+  prove every cell: Cell {
+    rubble_on(supposed, cell) == rubble_on(@known, cell) + fall.loads_on(cell)
+  }
+
+  prove every option: Fall {
+    if fits(@yard, @known, fall) {
+      fits(@yard, supposed, option)
+        == (fits(@yard, @known, option) and suits(@yard, supposed, fall, option))
+    }
+  }
+
   List.filled_by(@options.size, other => narrowed(@yard, supposed, fall, other, @options[other]))
+}
+
+// What else an option has to do once `latest` has been added to `known`.
+spec fn suits(yard: Yard, known: [Fall?], latest: Fall, option: Fall) -> Bool {
+  option.is_clear_of(latest)
+    and (every measure in yard.measures {
+      latest.loads_on(measure.cell) == 0
+        or option.loads_on(measure.cell) + rubble_on(known, measure.cell) <= measure.total
+    })
 }
 
 // Drops the options that can't lie beside `latest`, which has just been added to `known`.
 fn narrowed(yard: Yard, known: [Fall?], latest: Fall, chimney: Int, options: [Fall]) -> List<Fall> {
   require 0 <= chimney < known.size
   proved require known.has(some(latest))
+  claim every option: Fall {
+    result.has(option)
+      == if known[chimney] is some(placed) {
+        option == placed
+      } else {
+        options.has(option) and suits(yard, known, latest, option)
+      }
+  }
+
   claim every falls: List<Fall> {
     if completes(yard, known, falls) and options.has(falls[chimney]) { result.has(falls[chimney]) }
   }
@@ -107,6 +153,16 @@ fn narrowed(yard: Yard, known: [Fall?], latest: Fall, chimney: Int, options: [Fa
 
 // Finds a chimney with nowhere to go, or a measurement that the options are too light to reach.
 fn shortage(yard: Yard, options: [List<Fall>]) -> Flaw? {
+  claim match result {
+    some(:crowds_out(chimney)) => 0 <= chimney < options.size and options[chimney].is_empty()
+    some(:starves(measure, most)) => yard.measures.has(measure)
+      and most < measure.total
+      and (every falls: List<Fall> {
+        if is_among(falls, options) { falls.sum(it => it.loads_on(measure.cell)) <= most }
+      })
+    else => result is none
+  }
+
   claim if result is not none {
     every falls: List<Fall> { not (is_answer(yard, falls) and is_among(falls, options)) }
   }

@@ -55,8 +55,7 @@ fn could_be_part(yard: Yard, falls: [Fall]) -> Bool {
 
 fn total(falls: [Fall], square: Cell) -> Int { falls.sum(fall => fall.loads_on(square)) }
 
-// The proofs say that a placement with a flaw is impossible, but not that the flaw's details are
-// so.
+// This checks the details of a flaw without `fits`, on which their proof rests.
 test "what a flaw says about the other chimneys holds for every way of laying them" {
   yard = works.Works.numbered(each(2..=4)).puzzle().yard
   inquiry = Inquiry(yard, yard.empty_plan())
