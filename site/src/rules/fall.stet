@@ -70,6 +70,10 @@ pub fn Fall.is_clear_of(self, other: Fall) -> Bool {
 
 // Of two falls that aren't clear of each other, the base that gets hit.
 pub fn Fall.base_struck(self, other: Fall) -> Cell {
+  claim if not @is_clear_of(other) {
+    (result == other.base and @touches(result)) or (result == @base and other.touches(result))
+  }
+
   if @touches(other.base) { other.base } else { @base }
 }
 

@@ -1,10 +1,12 @@
 // What a hint says.
 import ./deduction { Deduction, Failure }
+import ./fall { Fall }
+import ./flaw { is_option, is_true }
 import ./game { Game }
 import ./grid { Cell }
 import ./lesson { Lesson, Topic }
 import ./words
-import ./yard { rubble_on }
+import ./yard { Measure, rubble_on }
 
 pub table heading_for(topic: Topic) -> Str {
   :no_room    => "Off the map or on a shed"
@@ -38,8 +40,14 @@ pub fn argument(lesson: Lesson) -> Text {
 }
 
 pub fn explain(found: Deduction, failure: Failure) -> Text {
+  "If it fell {words.course(failure.fall)}, {reason_for(found, failure)}."
+}
+
+fn reason_for(found: Deduction, failure: Failure) -> Text {
+  claim if found.failures.has(failure) { is_true_to_say(found, failure.fall, result) }
+
   fall = failure.fall
-  reason = match failure.flaw {
+  match failure.flaw {
     :leaves_map => "it would run off the map"
     :hits_shed(shed) => "it would touch the shed at {shed.name()}"
     :stands_on(measure) =>
@@ -58,8 +66,49 @@ pub fn explain(found: Deduction, failure: Failure) -> Text {
     }
     :crowds_out(chimney) => "the {found.yard.heights[chimney]} would have nowhere to fall"
   }
+}
 
-  "If it fell {words.course(fall)}, {reason}."
+// All that may be said against a placement, each beside the facts that make it true. This starts
+// from the map and not from a Flaw, so a sentence can't name the wrong square, chimney or number.
+spec fn is_true_to_say(found: Deduction, fall: Fall, said: Str) -> Bool {
+  (yard, known) = (found.yard, found.known)
+  supposed = known.with_item_at(found.chimney, some(fall))
+
+  (not fall.is_within(yard.side) and said == "it would run off the map")
+    or (any shed in yard.sheds {
+      fall.touches(shed) and said == "it would touch the shed at {shed.name()}"
+    })
+    or (any placed in known { placed is some(other) and is_true_of_base(fall, other, said) })
+    or (any measure in yard.measures { is_true_of_marker(found, fall, measure, said) })
+    or (any chimney, height in yard.heights {
+      (every option: Fall { not is_option(yard, supposed, chimney, option) })
+        and said == "the {height} would have nowhere to fall"
+    })
+}
+
+spec fn is_true_of_base(fall: Fall, other: Fall, said: Str) -> Bool {
+  (fall.touches(other.base)
+      and said == "it would touch the {other.height}’s base at {other.base.name()}")
+    or (other.loads_on(fall.base) > 0 and said == "the {other.height} would fall on its base")
+}
+
+spec fn is_true_of_marker(found: Deduction, fall: Fall, measure: Measure, said: Str) -> Bool {
+  (cell, total) = (measure.cell, measure.total)
+  loads = rubble_on(found.known, cell) + fall.loads_on(cell)
+
+  (cell == fall.base
+      and total > 0
+      and said == "its base would be under {total.with_noun("load", "loads")} of rubble")
+    or (loads > total
+      and said
+        == "{cell.name()} would have {loads.with_noun("load", "loads")}, but it measures {total}")
+    or (is_true(found.yard, found.known, found.chimney, fall, :starves(measure, 0))
+      and said == "no rubble could reach {cell.name()}, which measures {total}")
+    or (any most: Int {
+      is_true(found.yard, found.known, found.chimney, fall, :starves(measure, most))
+        and said
+          == "{cell.name()} could get at most {most.with_noun("load", "loads")} in all, but it measures {total}"
+    })
 }
 
 // The square that a failure is about, if there's one.

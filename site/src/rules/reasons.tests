@@ -1,4 +1,5 @@
-import ./samples { crossing, crossing_answer }
+import ./samples { crossing, crossing_answer, fall_of }
+import ./works
 
 test "each reason names the right squares and counts" {
   known = [none, some(crossing_answer()[1])]
@@ -11,4 +12,57 @@ test "each reason names the right squares and counts" {
   expect reasons.has(
     "If it fell north from C5, C2 could get at most 1 load in all, but it measures 3."
   )
+}
+
+// The ninth yard's second hint has a page of every kind. It's about the 3, and builds on the 6.
+fn fullest_lesson() -> Lesson {
+  puzzle = works.Works.numbered(9).puzzle()
+  known = puzzle.answer.map(fall => if fall.height == 6 { some(fall) } else { none })
+  Lesson(deduction.next_deduction(puzzle.yard, known) else panic("nothing was deduced"))
+}
+
+test "each page's heading and argument fit the placements that it rules out" {
+  var lesson = fullest_lesson(), pages = List<Text>()
+  while lesson.topic() is some(topic) {
+    pages.push("{heading_for(topic)}. {argument(lesson)}")
+    lesson.go_on()
+  }
+
+  expect pages == [
+    "Off the map or on a shed. It could stand on any square and fall four ways. Of those 256 placements, 152 would run off the map or hit a shed.",
+    "Standing in rubble. Of the 104 left, 23 would stand where rubble was found, but none falls on a base.",
+    "A base gets hit. Of the 81 left, 10 would hit another chimney’s base, or stand where one fell.",
+    "Too much on a marker. Of the 71 left, 31 would put more rubble on a marker than was measured.",
+    "Too little on a marker. Of the 40 left, 32 would leave a marker short, wherever the rest fell.",
+    "No room for another. Of the 8 left, 7 would leave another chimney nowhere to fall.",
+  ]
+  expect argument(lesson) == "Only one placement is left. The 3 fell north from F8."
+}
+
+// Gives the reason that the 3 can't have fallen this way, and the square that's framed in red.
+fn against(base: Str, heading: grid.Heading) -> (Text, Text) {
+  found = fullest_lesson().deduction
+  failure = found.failures.first_where(it => it.fall == fall_of(3, base, heading))
+    else panic("that's where it fell")
+  (reason_for(found, failure), culprit(failure)?.name() else "")
+}
+
+test against {
+  "A1", :north => ("it would run off the map", "")
+  "B1", :east  => ("it would touch the shed at E1", "E1")
+  "D2", :south => ("its base would be under 5 loads of rubble", "D2")
+  "H4", :north => ("it would touch the 6’s base at H2", "H2")
+  "E2", :south => ("the 6 would fall on its base", "E2")
+  "A2", :east  => ("B2 would have 4 loads, but it measures 1", "B2")
+  "A5", :south => ("the 7 would have nowhere to fall", "")
+}
+
+test "a hint tells the chimneys that it builds on from those that it sets aside" {
+  var game = Game(works.Works.numbered(9).puzzle())
+  game.place(fall_of(6, "H2", :west))
+  game.place(fall_of(7, "A8", :north))
+  game.place(fall_of(4, "C6", :east))
+  game.place(fall_of(3, "H3", :south))
+  expect footing((game.hint() else panic("there's no hint")).deduction, game)
+    == "The hint builds on the 4, the 6 and the 7, which you have right. The hint sets aside the 3, which you don’t have right yet."
 }
