@@ -20,6 +20,8 @@ pub type Deduction {
   claim every other in all_falls(@yard.side, @yard.heights[@chimney]) {
     other == @fall or @failures.any(failure => failure.fall == other)
   }
+  // None has two, so the hint's counts start from four placements for each square.
+  claim @failures.size + 1 == 4 * @yard.side * @yard.side
   // Each reason is true of its placement, which is one of this chimney's.
   claim every failure in @failures {
     failure.fall.height == @yard.heights[@chimney]
@@ -40,6 +42,7 @@ pub fn deduce(inquiry: Inquiry, chimney: Int) -> Deduction? {
   var survivor: Fall? = none, failures = List<Failure>()
   placements = all_falls(inquiry.yard.side, inquiry.yard.heights[chimney])
   for at, fall in placements {
+    invariant failures.size == if survivor is none { at } else { at - 1 }
     invariant every tried in placements[..at] {
       survivor == some(tried) or failures.any(failure => failure.fall == tried)
     }

@@ -79,14 +79,27 @@ pub fn Fall.base_struck(self, other: Fall) -> Cell {
 
 // Every way that a chimney could fall from a square of the map, even if it would leave the map.
 pub fn all_falls(side: Side, height: Height) -> List<Fall> {
+  claim result.size == 4 * side * side
   claim every fall: Fall {
     result.has(fall) == (fall.height == height and fall.base.column < side and fall.base.row < side)
   }
 
-  grid.all_cells(side).flat_map(base => falls_from(base, height))
+  cells = grid.all_cells(side)
+  var falls = List<Fall>()
+  for at, base in cells {
+    invariant falls.size == 4 * at
+    invariant every fall: Fall {
+      falls.has(fall) == (fall.height == height and cells[..at].has(fall.base))
+    }
+
+    falls.extend(falls_from(base, height))
+  }
+
+  falls
 }
 
 pub fn falls_from(base: Cell, height: Height) -> List<Fall> {
+  claim result.size == 4
   claim every fall: Fall {
     result.has(fall) == (fall.base == base and fall.height == height)
   }

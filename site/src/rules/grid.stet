@@ -32,6 +32,7 @@ pub fn cell_at(column: Int, row: Int, side: Side) -> Cell? {
 
 // Every square of a map, in reading order.
 pub fn all_cells(side: Side) -> List<Cell> {
+  claim result.size == side * side
   claim every cell: Cell { result.has(cell) == (cell.column < side and cell.row < side) }
 
   var cells = List<Cell>()

@@ -24,6 +24,11 @@ pub type Lesson {
   claim 0 <= @page <= @topics.size
   // Every failure is on one of the pages before the conclusion.
   claim every failure in @deduction.failures { @topics.has(topic_of(failure.flaw)) }
+  // No page is empty, and none comes twice.
+  claim every topic in @topics { @deduction.failures.any(it => topic_of(it.flaw) == topic) }
+  claim every later in 0..@topics.size {
+    every earlier in 0..later { @topics[earlier] != @topics[later] }
+  }
 
 pub fn Lesson.new(deduction: Deduction) -> Lesson {
   claim result.page == 0 and result.deduction == deduction
@@ -35,7 +40,12 @@ pub fn Lesson.new(deduction: Deduction) -> Lesson {
 // Returns none on the last page.
 pub fn Lesson.topic(self) -> Topic? { @topics.get(@page) }
 
-pub fn Lesson.is_concluded(self) -> Bool { @page == @topics.size }
+pub fn Lesson.is_concluded(self) -> Bool {
+  claim result
+    == (every failure in @deduction.failures { @topics[..@page].has(topic_of(failure.flaw)) })
+
+  @page == @topics.size
+}
 
 // The only way to the conclusion is a page at a time.
 pub fn Lesson.go_on(edit self) {
@@ -61,6 +71,13 @@ pub fn Lesson.failing(self) -> List<Failure> {
 
 // The placements that neither this page nor an earlier one has ruled out, in no telling order.
 pub fn Lesson.surviving(self) -> List<Fall> {
+  spec shown = @topics[..min(@page + 1, @topics.size)]
+  claim every fall: Fall {
+    result.has(fall)
+      == (fall == @deduction.fall
+        or @deduction.failures.any(it => it.fall == fall and not shown.has(topic_of(it.flaw))))
+  }
+
   later = @topics[min(@page + 1, @topics.size)..]
   falls = @deduction.failures.filter(it => later.has(topic_of(it.flaw))).map(it => it.fall)
   (falls + [@deduction.fall]).sorted_by(
