@@ -5,10 +5,9 @@ import ./flaw { completes }
 import ./grid { Cell }
 import ./lesson { Lesson }
 import ./puzzle { Puzzle }
-import ./yard { Measure, Plan, is_answer, rubble_on }
+import ./yard { Measure, Plan, Standing, is_answer, rubble_on, standing_of }
 
 pub type Refusal = unlisted | leaves_map | hits_shed(shed: Cell) | clashes(other: Fall) | fixed
-pub type Standing = short | exact | over
 
 pub type Game {
   pub readonly puzzle: Puzzle,
@@ -129,8 +128,12 @@ pub fn Game.lift(edit self, chimney: Int) {
 pub fn Game.falls(self) -> List<Fall> { @plan.filter_map(placed => placed) }
 
 pub fn Game.standing(self, measure: Measure) -> Standing {
-  rubble = rubble_on(@plan, measure.cell)
-  if rubble < measure.total { :short } else if rubble == measure.total { :exact } else { :over }
+  spec rubble = @falls().sum(fall => fall.loads_on(measure.cell))
+  claim (result == :short) == (rubble < measure.total)
+  claim (result == :exact) == (rubble == measure.total)
+  claim (result == :over) == (rubble > measure.total)
+
+  standing_of(measure.total, rubble_on(@plan, measure.cell))
 }
 
 pub fn Game.is_solved(self) -> Bool {
@@ -139,6 +142,21 @@ pub fn Game.is_solved(self) -> Bool {
   })
 
   @plan == @puzzle.answer.map(fall => some(fall))
+}
+
+// A player is never left with every chimney down and every marker green, but no finale.
+pub proof fn green_markers_mean_solved(game: Game) {
+  claim game.is_solved()
+    == (game.plan.all(placed => placed is not none)
+      and game.puzzle.yard.measures.all(it => game.standing(it) == :exact))
+
+  if game.plan.all(placed => placed is not none) {
+    falls = game.falls()
+    prove falls.size == game.plan.size
+      and (every i, placed in game.plan { placed == some(falls[i]) })
+    prove game.puzzle.yard.measures.all(it => game.standing(it) == :exact)
+      == is_answer(game.puzzle.yard, falls)
+  }
 }
 
 // Starts a hint about a chimney that isn't yet right. Its argument builds on those that are.

@@ -22,7 +22,18 @@ pub fn Yard.has_room_for(self, fall: Fall) -> Bool {
 }
 
 pub fn rubble_on(plan: [Fall?], cell: Cell) -> Int {
+  claim result == plan.filter_map(placed => placed).sum(fall => fall.loads_on(cell))
+
   plan.sum(placed => if placed is some(fall) { fall.loads_on(cell) } else { 0 })
+}
+
+pub type Standing = short | exact | over
+
+// How the rubble on a marker compares with what was measured there.
+pub fn standing_of(total: Int, rubble: Int) -> Standing {
+  claim (result == :short) == (rubble < total) and (result == :over) == (rubble > total)
+
+  if rubble < total { :short } else if rubble == total { :exact } else { :over }
 }
 
 // The rules of the puzzle, as the brief gives them.
