@@ -35,6 +35,7 @@ pub type Game {
 
 pub fn Game.new(take puzzle: Puzzle) -> Game {
   claim result.puzzle == old puzzle and result.plan.all(placed => placed is none)
+  claim not result.is_fixed.has(true)
 
   plan = puzzle.yard.empty_plan()
   Game { puzzle, is_fixed: plan.map(_ => false), plan }
@@ -59,6 +60,12 @@ pub fn Game.fixed_falls(self) -> List<Fall> {
 }
 
 pub fn Game.chimney_on(self, cell: Cell) -> Int? {
+  claim every i, placed in @plan {
+    (result == some(i)) == (placed is some(fall) and fall.base == cell)
+  }
+
+  claim if result is some(i) { 0 <= i < @plan.size }
+
   @plan.find_where(placed => placed is some(fall) and fall.base == cell)
 }
 
@@ -69,8 +76,26 @@ fn Game.gives_way(self, chimney: Int, to: Fall) -> Bool {
     and (fall.height == to.height or fall.base == to.base)
 }
 
+// What each refusal says. A chimney that the fall would move or replace is no reason to refuse it.
+spec fn is_reason(game: Game, fall: Fall, refusal: Refusal) -> Bool {
+  yard = game.puzzle.yard
+  match refusal {
+    :unlisted => not yard.heights.has(fall.height)
+    :leaves_map => not fall.is_within(yard.side)
+    :hits_shed(shed) => yard.sheds.has(shed) and fall.touches(shed)
+    :fixed => any i, height in yard.heights { height == fall.height and game.is_fixed[i] }
+    :clashes(other) => any i, placed in game.plan {
+      placed == some(other)
+        and (game.is_fixed[i] or (other.height != fall.height and other.base != fall.base))
+        and (fall.touches(other.base) or other.touches(fall.base))
+    }
+  }
+}
+
 // Says why a fall can't be added to the plan, if it can't.
 pub fn Game.refusal(self, fall: Fall) -> Refusal? {
+  claim if result is some(refusal) { is_reason(self, fall, refusal) }
+
   // A player who has made no mistake is never stopped from laying a chimney where it really fell.
   claim if @puzzle.yard.heights.find(fall.height) is some(i)
       and fall == @puzzle.answer[i]
@@ -103,6 +128,10 @@ pub fn Game.place(edit self, fall: Fall) {
     }
   }
 
+  claim every i, placed in @plan {
+    placed is none or placed == some(fall) or placed == (old @plan)[i]
+  }
+
   if @refusal(fall) is some(reason) { fail reason }
   chimney = @puzzle.yard.heights.find(fall.height) else fail Refusal.unlisted
   var plan: Plan =
@@ -115,6 +144,7 @@ pub fn Game.place(edit self, fall: Fall) {
 pub fn Game.lift(edit self, chimney: Int) {
   require 0 <= chimney < @plan.size
   claim fails == old @is_fixed[chimney]
+  claim @puzzle == old @puzzle and @is_fixed == old @is_fixed
   claim if fails {
     identical(self, old self)
   } else {
@@ -167,6 +197,9 @@ pub fn Game.hint(self) -> Lesson? {
       and @can_rely_on(found)
       and found.fall == @puzzle.answer[found.chimney]
       and @plan[found.chimney] != some(found.fall)
+      and (every i, placed in @plan {
+        found.known[i] == if placed == some(@puzzle.answer[i]) { placed } else { none }
+      })
   }
 
   var right = @puzzle.yard.empty_plan()
@@ -198,6 +231,18 @@ pub fn Game.fix(edit self, lesson: Lesson) -> Bool {
   claim if result {
     @is_fixed == (old @is_fixed).with_item_at(chimney, true)
       and @plan[chimney] == some(lesson.deduction.fall)
+  }
+
+  claim @puzzle == old @puzzle
+
+  // It lifts just the chimneys that touch its base or whose base it touches, and lays no others.
+  claim every i, placed in old @plan {
+    if result and i != chimney {
+      fall = lesson.deduction.fall
+      is_in_the_way =
+        placed is some(other) and (fall.touches(other.base) or other.touches(fall.base))
+      @plan[i] == if is_in_the_way { none } else { placed }
+    }
   }
 
   // A hint never takes away a chimney that the player had right.

@@ -1,4 +1,5 @@
 import ./samples { cell, crossing_answer, crossing_puzzle, fall_of }
+import ./works
 
 fn standings(game: Game) -> List<Standing> {
   game.puzzle.yard.measures.map(it => game.standing(it))
@@ -78,6 +79,19 @@ test "a hint lifts a wrong chimney that's in its way" {
   var game = Game(crossing_puzzle())
   game.place(fall_of(3, "A1", :south))
   expect game.fix(read_hint(game)) and game.falls() == [crossing_answer()[1]]
+}
+
+test "a hint leaves a wrong chimney that isn't in its way, even one that it crosses" {
+  var game = Game(crossing_puzzle())
+  wrong = each(fall_of(3, "D5", :west), fall_of(3, "C4", :north))
+  game.place(wrong)
+  expect game.fix(read_hint(game)) and game.falls() == [wrong, crossing_answer()[1]]
+}
+
+test "a hint about another yard fixes nothing" {
+  var game = Game(crossing_puzzle())
+  expect not game.fix(read_hint(Game(works.Works.numbered(1).puzzle())))
+  expect game.falls().is_empty()
 }
 
 test "hints finish the game from any plan" (moves: List<(u8, u8)>) {
