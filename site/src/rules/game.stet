@@ -43,19 +43,60 @@ pub fn Game.new(take puzzle: Puzzle) -> Game {
 
 // Picks up a saved game. The save isn't trusted, so whatever breaks a rule is left out.
 pub fn Game.resume(take puzzle: Puzzle, falls: [Fall], fixed: [Fall]) -> Game {
+  claim result.puzzle == old puzzle
+
+  // A sound save comes back whole.
+  claim every saved: Game {
+    if is_save_of(saved, old puzzle, falls, fixed) { result == saved }
+  }
+
+  // No save lays or fixes a chimney that it doesn't name, so none gives an answer away.
+  claim every i, placed in result.plan {
+    if placed is some(fall) {
+      fixed.has(fall) or (falls.has(fall) and not result.is_fixed[i])
+    }
+  }
+
   var game = Game(puzzle)
-  for fall in falls {
+  for at, fall in falls {
+    invariant game.puzzle == old puzzle and not game.is_fixed.has(true)
+    invariant every saved: Game {
+      if is_save_of(saved, old puzzle, falls, fixed) {
+        every i, placed in saved.plan {
+          game.plan[i] == if placed is some(laid) and falls[..at].has(laid) { placed } else { none }
+        }
+      }
+    }
+
     game.place(fall) catch Refusal(_) { continue }
   }
 
-  for fall in fixed {
+  for at, fall in fixed {
+    invariant game.puzzle == old puzzle
+    invariant every saved: Game {
+      if is_save_of(saved, old puzzle, falls, fixed) {
+        game.plan == saved.plan
+          and (every i, right in game.puzzle.answer {
+            game.is_fixed[i] == (saved.is_fixed[i] and fixed[..at].has(right))
+          })
+      }
+    }
+
     if game.puzzle.answer.find(fall) is some(chimney) { game.settle(chimney) }
   }
 
   game
 }
 
+spec fn is_save_of(game: Game, puzzle: Puzzle, falls: [Fall], fixed: [Fall]) -> Bool {
+  game.puzzle == puzzle and game.falls() == falls and game.fixed_falls() == fixed
+}
+
 pub fn Game.fixed_falls(self) -> List<Fall> {
+  claim every fall: Fall {
+    result.has(fall) == (any i, placed in @plan { placed == some(fall) and @is_fixed[i] })
+  }
+
   @falls().filter(fall => @plan.find(some(fall)) is some(chimney) and @is_fixed[chimney])
 }
 

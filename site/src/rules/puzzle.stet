@@ -9,6 +9,10 @@ pub type Puzzle { pub readonly yard: Yard, pub readonly answer: List<Fall> }
   claim every falls: List<Fall> {
     if is_answer(@yard, falls) { falls == @answer }
   }
+  // A move, a save and a sentence all know a chimney by its height.
+  claim every later in 0..@yard.heights.size {
+    every earlier in 0..later { @yard.heights[earlier] != @yard.heights[later] }
+  }
 
 // Returns none if the yard has no answer, has several, or can't be solved without guessing.
 pub fn solve(yard: Yard) -> Puzzle? {
@@ -26,5 +30,22 @@ pub fn solve(yard: Yard) -> Puzzle? {
 
   var answer = List<Fall>()
   for placed in known { answer.push(try placed) }
-  if yard.is_explained_by(answer) { Puzzle { yard, answer } } else { none }
+  if not yard.is_explained_by(answer) { return none }
+  prove every later in 0..answer.size {
+    every earlier in 0..later { yard.heights[earlier] != yard.heights[later] }
+  } by {
+    twins_can_swap(yard, answer, earlier, later)
+  }
+
+  Puzzle { yard, answer }
+}
+
+// Two chimneys of one height could change places, which would make a second answer.
+proof fn twins_can_swap(yard: Yard, falls: [Fall], i: Int, j: Int) {
+  require is_answer(yard, falls) and 0 <= i < j < falls.size
+
+  spec swapped = falls.with_item_at(i, falls[j]).with_item_at(j, falls[i])
+  claim if yard.heights[i] == yard.heights[j] {
+    is_answer(yard, swapped) and swapped[i] != falls[i]
+  }
 }
