@@ -1,6 +1,7 @@
 import icons { Icon }
 import widgets/shortcuts
 import widgets/tooltips
+import ./rules/game { Game }
 import ./state/commands { commands, run }
 import ./state/play
 import ./state/saves
@@ -14,6 +15,9 @@ import ./views/help { Controls }
 import ./views/hint_card { HintCard }
 import ./views/panel { Panel }
 import ./views/picker { Picker }
+
+// Apart from a hint that's been read to its end, only a save can make a chimney fixed.
+claim never uses Game.resume except [saves.load]
 
 with Speaker = WebAudio {}
 
