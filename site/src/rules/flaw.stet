@@ -71,6 +71,10 @@ pub spec fn is_true(yard: Yard, known: [Fall?], chimney: Int, fall: Fall, flaw: 
   }
 }
 
+pub spec fn has_flaw(yard: Yard, known: [Fall?], chimney: Int, fall: Fall) -> Bool {
+  any flaw: Flaw { is_true(yard, known, chimney, fall, flaw) }
+}
+
 // Finds why a fall doesn't fit, if it doesn't.
 pub fn plain_flaw(yard: Yard, known: [Fall?], fall: Fall) -> Flaw? {
   claim (result is none) == fits(yard, known, fall)

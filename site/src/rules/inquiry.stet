@@ -1,6 +1,6 @@
 // Rules out a placement by asking what it would leave for the other chimneys.
 import ./fall { Fall, Loads, all_falls }
-import ./flaw { Flaw, completes, fits, is_choice, is_option, is_true, plain_flaw }
+import ./flaw { Flaw, completes, fits, has_flaw, is_choice, is_option, is_true, plain_flaw }
 import ./grid { Cell }
 import ./yard { Plan, Yard, is_answer, rubble_on }
 
@@ -69,6 +69,7 @@ pub fn Inquiry.flaw_in(self, chimney: Int, fall: Fall) -> Flaw? {
   require 0 <= chimney < @known.size and @known[chimney] is none
   claim if result is not none { is_impossible(@yard, @known, chimney, fall) }
   claim if result is some(flaw) { is_true(@yard, @known, chimney, fall, flaw) }
+  claim (result is not none) == has_flaw(@yard, @known, chimney, fall)
 
   // A plain flaw rules a fall out, since an answer's own fall never has one.
   prove every falls: List<Fall> {
@@ -160,7 +161,13 @@ fn shortage(yard: Yard, options: [List<Fall>]) -> Flaw? {
       and (every falls: List<Fall> {
         if is_among(falls, options) { falls.sum(it => it.loads_on(measure.cell)) <= most }
       })
-    else => result is none
+    none => options.all(falls => not falls.is_empty())
+      and (every measure in yard.measures {
+        any falls: List<Fall> {
+          is_among(falls, options) and falls.sum(it => it.loads_on(measure.cell)) >= measure.total
+        }
+      })
+    else => false
   }
 
   claim if result is not none {
@@ -168,6 +175,16 @@ fn shortage(yard: Yard, options: [List<Fall>]) -> Flaw? {
   }
 
   if options.find_where(falls => falls.is_empty()) is some(chimney) { return :crowds_out(chimney) }
+  prove every measure in yard.measures {
+    any falls: List<Fall> {
+      is_among(falls, options)
+        and falls.sum(it => it.loads_on(measure.cell))
+          == options.sum(it => heaviest(it, measure.cell))
+    }
+  } by {
+    prove is_among(heaviest_choice(options, measure.cell), options)
+  }
+
   for measure in yard.measures {
     most = options.sum(falls => heaviest(falls, measure.cell))
     if most < measure.total { return :starves(measure, most) }
@@ -176,9 +193,20 @@ fn shortage(yard: Yard, options: [List<Fall>]) -> Flaw? {
   none
 }
 
+spec fn heaviest_choice(options: [List<Fall>], cell: Cell) -> [Fall] {
+  require options.all(falls => not falls.is_empty())
+  claim is_among(result, options)
+  claim result.sum(it => it.loads_on(cell)) == options.sum(it => heaviest(it, cell))
+
+  options.map(
+    falls => falls.first_where(it => it.loads_on(cell) == heaviest(falls, cell)) else falls[0]
+  )
+}
+
 // The most that any one of these falls leaves on a square.
 fn heaviest(falls: [Fall], cell: Cell) -> Loads {
   claim every fall in falls { fall.loads_on(cell) <= result }
+  claim result == 0 or falls.any(fall => fall.loads_on(cell) == result)
 
   var most: Loads = 0
   for fall in falls { most = max(most, fall.loads_on(cell)) }
