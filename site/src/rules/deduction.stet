@@ -1,7 +1,8 @@
 // Pins a chimney down by ruling out every other way that it could have fallen.
 import ./fall { Fall, all_falls }
-import ./flaw { Flaw, completes, is_true }
+import ./flaw { Flaw, completes, has_flaw, is_true }
 import ./inquiry { Inquiry, is_impossible }
+import ./progress { has_deduction, is_deducible }
 import ./yard { Plan, Yard }
 
 pub data Failure { fall: Fall, flaw: Flaw }
@@ -37,12 +38,23 @@ pub type Deduction {
 // Returns none unless the chimney has exactly one placement without a flaw.
 pub fn deduce(inquiry: Inquiry, chimney: Int) -> Deduction? {
   claim if result is some(found) { found.yard == inquiry.yard and found.known == inquiry.known }
+  claim every falls: List<Fall> {
+    if completes(inquiry.yard, inquiry.known, falls)
+        and falls.get(chimney) is some(fall)
+        and is_deducible(inquiry.yard, inquiry.known, chimney, fall) {
+      result is not none
+    }
+  }
 
   if inquiry.known.get(chimney) is not some(none) { return none }
   var survivor: Fall? = none, failures = List<Failure>()
   placements = all_falls(inquiry.yard.side, inquiry.yard.heights[chimney])
   for at, fall in placements {
     invariant failures.size == if survivor is none { at } else { at - 1 }
+    invariant if survivor is some(kept) {
+      placements[..at].has(kept) and not has_flaw(inquiry.yard, inquiry.known, chimney, kept)
+    }
+
     invariant every tried in placements[..at] {
       survivor == some(tried) or failures.any(failure => failure.fall == tried)
     }
@@ -63,6 +75,9 @@ pub fn deduce(inquiry: Inquiry, chimney: Int) -> Deduction? {
 pub fn next_deduction(yard: Yard, known: [Fall?]) -> Deduction? {
   require known.size == yard.heights.size
   claim if result is some(found) { found.yard == yard and found.known == known }
+  claim every falls: List<Fall> {
+    if completes(yard, known, falls) and has_deduction(yard, known, falls) { result is not none }
+  }
 
   inquiry = Inquiry(yard, known)
   chimneys = List.filled_by(known.size, chimney => chimney)

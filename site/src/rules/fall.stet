@@ -80,6 +80,7 @@ pub fn Fall.base_struck(self, other: Fall) -> Cell {
 // Every way that a chimney could fall from a square of the map, even if it would leave the map.
 pub fn all_falls(side: Side, height: Height) -> List<Fall> {
   claim result.size == 4 * side * side
+  claim every at, fall in result { not result[..at].has(fall) }
   claim every fall: Fall {
     result.has(fall) == (fall.height == height and fall.base.column < side and fall.base.row < side)
   }
@@ -100,6 +101,7 @@ pub fn all_falls(side: Side, height: Height) -> List<Fall> {
 
 pub fn falls_from(base: Cell, height: Height) -> List<Fall> {
   claim result.size == 4
+  claim every at, fall in result { not result[..at].has(fall) }
   claim every fall: Fall {
     result.has(fall) == (fall.base == base and fall.height == height)
   }

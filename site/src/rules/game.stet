@@ -60,6 +60,10 @@ pub fn Game.resume(take puzzle: Puzzle, falls: [Fall], fixed: [Fall]) -> Game {
   var game = Game(puzzle)
   for at, fall in falls {
     invariant game.puzzle == old puzzle and not game.is_fixed.has(true)
+    invariant every placed in game.plan {
+      if placed is some(laid) { falls.has(laid) }
+    }
+
     invariant every saved: Game {
       if is_save_of(saved, old puzzle, falls, fixed) {
         every i, placed in saved.plan {
@@ -73,6 +77,12 @@ pub fn Game.resume(take puzzle: Puzzle, falls: [Fall], fixed: [Fall]) -> Game {
 
   for at, fall in fixed {
     invariant game.puzzle == old puzzle
+    invariant every i, placed in game.plan {
+      if placed is some(laid) {
+        fixed.has(laid) or (falls.has(laid) and not game.is_fixed[i])
+      }
+    }
+
     invariant every saved: Game {
       if is_save_of(saved, old puzzle, falls, fixed) {
         game.plan == saved.plan
@@ -232,6 +242,7 @@ pub proof fn green_markers_mean_solved(game: Game) {
 
 // Starts a hint about a chimney that isn't yet right. Its argument builds on those that are.
 pub fn Game.hint(self) -> Lesson? {
+  claim (result is none) == @is_solved()
   claim if result is some(lesson) {
     found = lesson.deduction
     lesson.page == 0
@@ -298,6 +309,8 @@ pub fn Game.fix(edit self, lesson: Lesson) -> Bool {
 
 fn Game.settle(edit self, chimney: Int) {
   require 0 <= chimney < @plan.size
+  claim @puzzle == old @puzzle and @is_fixed == (old @is_fixed).with_item_at(chimney, true)
+  claim if (old @plan)[chimney] == some(@puzzle.answer[chimney]) { @plan == old @plan }
 
   fall = @puzzle.answer[chimney]
   var plan: Plan = @plan.map(placed => if placed is some(other) and fall.is_clear_of(other) {

@@ -33,11 +33,25 @@ pub fn cell_at(column: Int, row: Int, side: Side) -> Cell? {
 // Every square of a map, in reading order.
 pub fn all_cells(side: Side) -> List<Cell> {
   claim result.size == side * side
+  claim every at, cell in result { not result[..at].has(cell) }
   claim every cell: Cell { result.has(cell) == (cell.column < side and cell.row < side) }
 
   var cells = List<Cell>()
   for row in 0..side {
-    for column in 0..side { cells.push(Cell { column, row }) }
+    invariant cells.size == row * side
+    invariant every at, cell in cells { not cells[..at].has(cell) }
+    invariant every cell: Cell { cells.has(cell) == (cell.column < side and cell.row < row) }
+
+    for column in 0..side {
+      invariant cells.size == row * side + column
+      invariant every at, cell in cells { not cells[..at].has(cell) }
+      invariant every cell: Cell {
+        cells.has(cell)
+          == (cell.column < side and (cell.row < row or (cell.row == row and cell.column < column)))
+      }
+
+      cells.push(Cell { column, row })
+    }
   }
 
   cells

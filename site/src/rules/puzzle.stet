@@ -2,12 +2,17 @@
 import ./deduction { next_deduction }
 import ./fall { Fall }
 import ./flaw { completes }
-import ./yard { Yard, is_answer }
+import ./progress { a_deduction_lasts, extends, has_deduction, is_deducible }
+import ./yard { Plan, Yard, is_answer }
 
 pub type Puzzle { pub readonly yard: Yard, pub readonly answer: List<Fall> }
   claim is_answer(@yard, @answer)
   claim every falls: List<Fall> {
     if is_answer(@yard, falls) { falls == @answer }
+  }
+  // Whichever chimneys are known, there's a deduction about one of the rest.
+  claim every known: Plan {
+    if completes(@yard, known, @answer) and known.has(none) { has_deduction(@yard, known, @answer) }
   }
   // A move, a save and a sentence all know a chimney by its height.
   claim every later in 0..@yard.heights.size {
@@ -24,7 +29,24 @@ pub fn solve(yard: Yard) -> Puzzle? {
       if is_answer(yard, falls) { completes(yard, known, falls) }
     }
 
+    invariant every falls: List<Fall> {
+      every plan: Plan {
+        if completes(yard, plan, falls) { extends(plan, known) or has_deduction(yard, plan, falls) }
+      }
+    }
+
     found = try next_deduction(yard, known)
+    prove is_deducible(yard, known, found.chimney, found.fall)
+    prove every falls: List<Fall> {
+      every plan: Plan {
+        if completes(yard, plan, falls) and extends(plan, known) and plan[found.chimney] is none {
+          is_deducible(yard, plan, found.chimney, falls[found.chimney])
+        }
+      }
+    } by {
+      a_deduction_lasts(yard, falls, known, plan, found.chimney, found.fall)
+    }
+
     known[found.chimney] = found.fall
   }
 

@@ -27,6 +27,7 @@ test "a code that names no works isn't read" {
   expect from_code(each("", "0", "13", "huge-5", "small-", "small--1", "2027-02-30")) is none
 }
 
+// That there's always a hint is proved too. This tries it on real yards.
 fn expect_hints_throughout(puzzle: Puzzle) {
   count = puzzle.answer.size
 
