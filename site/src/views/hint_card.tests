@@ -1,4 +1,4 @@
-import test_tabs { css }
+import test_tabs { css, open_tab }
 import ../page { Desk, board, first_yard }
 import ../picture/colors { Color }
 import ../rules/grid
@@ -116,4 +116,65 @@ test "stepping back from the first placement goes to the last, and the square to
   desk.tab.click("Previous placement")
   expect shown(desk, ".spotlight small") == "Red arrow 92 of 92"
   expect desk.framed(colors.bad, 0.475).is_empty()
+}
+
+// The base of the placement that's being explained is drawn in red too. It takes two points to
+// tell it from that placement's dashed outline.
+fn red_bases(desk: Desk) -> List<Text> {
+  names = grid.all_cells(desk.side).map(cell => cell.name())
+  names.filter(
+    name => [(-0.345, 0.22), (0.22, -0.345)].all(
+      ((east, south)) => desk.color(name, east: east, south: south) == colors.bad
+    )
+  )
+}
+
+test "each placement that a page rules out has a red arrow, and the one explained is drawn whole" {
+  set_time_limit(120s)
+  desk = first_yard()
+  desk.tab.click("Hint")
+  expect arrows(desk, colors.bad).size == 92 and red_bases(desk) == ["D1"]
+  for _ in 0..3 { desk.tab.click("Rule them out") }
+  expect red_bases(desk) == ["A1"]
+  expect arrows(desk, colors.bad).filter(arrow => not arrow.starts_with("A1"))
+    == ["B1 south", "B5 north", "E5 north"]
+}
+
+test "a hint draws its chimney only on the last page, and Back turns back one page" {
+  desk = first_yard()
+  desk.tab.click("Hint")
+  for _ in 0..4 {
+    expect desk.base("E4") is none
+    desk.tab.click("Rule them out")
+  }
+
+  expect desk.base("E4") == 4
+  desk.tab.click("Back")
+  expect desk.base("E4") is none and shown(desk, ".ledger dd") == "100 −92 −1 −2 −4 1"
+  expect shown(desk, ".spotlight small") == "Red arrow 1 of 4"
+  desk.tab.click("Back")
+  expect shown(desk, ".ledger dd") == "100 −92 −1 −2 5"
+}
+
+test "a hint with every kind of page explains a placement on each" {
+  set_time_limit(120s)
+  desk = Desk { tab: open_tab("/?yard=9"), side: 8 }
+  desk.drag("H2", "B2")
+  desk.tab.click("Hint")
+  for count in [152, 23, 10, 31, 32] {
+    expect shown(desk, ".spotlight small") == "Red arrow 1 of {count}"
+    desk.tab.click("Rule them out")
+  }
+
+  expect shown(desk, ".spotlight p") == "If it fell east from A1, the 7 would have nowhere to fall."
+  expect shown(desk, ".ledger dd") == "256 −152 −23 −10 −31 −32 −7 1"
+}
+
+test "Undo closes a hint, which may have built on the chimney that it takes back" {
+  desk = first_yard()
+  desk.drag("E4", "A4")
+  desk.tab.click("Hint")
+  expect desk.tab.is_visible("Rule them out")
+  desk.press("ctrl+z")
+  expect not desk.tab.is_visible("Rule them out") and desk.rack() == ["3", "4"]
 }
