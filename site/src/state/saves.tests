@@ -91,3 +91,39 @@ test "a save from the first version still opens in its own yards, and can be fin
   desk.tab.click("Yards")
   expect desk.tab.count(css(".solved")) == 1 and desk.tab.is_visible("2. Claypit Lane, solved")
 }
+
+// A second tab shows only what has been saved.
+fn expect_saved(watcher: Desk, rack: [Text]) {
+  wait(100ms)
+  expect watcher.rack() == rack
+}
+
+test "every kind of move is saved as soon as it's made" {
+  set_time_limit(120s)
+  (watcher, desk) = (first_yard(), first_yard())
+  desk.drag("E3", "B3")
+  expect_saved(watcher, ["3E3←", "4"])
+  desk.click("E3")
+  expect_saved(watcher, ["3", "4"])
+  desk.tab.click("Undo")
+  expect_saved(watcher, ["3E3←", "4"])
+  desk.tab.click("Redo")
+  expect_saved(watcher, ["3", "4"])
+  desk.take_hint()
+  expect_saved(watcher, ["3", "4E4←"])
+  expect watcher.tab.is_visible("The 4, fixed west from E4")
+  desk.tab.click("Start over")
+  expect_saved(watcher, ["3", "4"])
+}
+
+test "another tab's move closes a hint in its yard, and leaves one in another yard open" {
+  (mover, reader) = (first_yard(), first_yard())
+  elsewhere = Desk { tab: open_tab("/?yard=2"), side: 6 }
+  elsewhere.take_hint()
+  elsewhere.tab.click("Hint")
+  reader.read_hint()
+  expect reader.tab.is_visible("Fix it there")
+  mover.drag("E4", "A4")
+  expect_saved(reader, ["3", "4E4←"])
+  expect not reader.tab.is_visible("Fix it there") and elsewhere.tab.is_visible("Rule them out")
+}

@@ -66,3 +66,33 @@ test "a broken link opens another yard, and says so" {
   expect desk.title() == "1. Potter’s Corner"
   expect desk.message() == "That link doesn’t name a yard, so here’s another."
 }
+
+test "each size of fresh yard is of that size, and the next is another of the same" {
+  set_time_limit(120s)
+  desk = first_yard()
+  desk.tab.set_reduced_motion(true)
+  for (label, chimneys) in [("Large", 6), ("Medium", 5), ("Small", 3)] {
+    desk.tab.click("Yards")
+    desk.tab.click(label)
+    wait(1s)
+    expect desk.title().starts_with("{label} yard no. ") and desk.rack().size == chimneys
+  }
+
+  solved = desk.title()
+  for _ in 0..3 { desk.take_hint() }
+  desk.tab.click("Next yard")
+  wait(1s)
+  expect desk.title().starts_with("Small yard no. ") and desk.title() != solved
+}
+
+test "a shortcut leaves the last yard alone while the next is being surveyed" {
+  desk = first_yard()
+  desk.drag("E4", "A4")
+  desk.tab.click("Yards")
+  desk.tab.click("Small")
+  desk.press("ctrl+z")
+  expect desk.tab.is_visible("Surveying the yard…")
+  wait(1s)
+  desk.tab.back()
+  expect desk.rack() == ["3", "4E4←"]
+}
