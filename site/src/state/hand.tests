@@ -95,6 +95,16 @@ test "a chosen base shows where each chimney's tip could land, and a refused dra
   expect desk.framed(colors.bad, 0.475) == ["D2"]
 }
 
+test "a drag that's refused for a clash frames the base that would be hit, whichever that is" {
+  desk = first_yard()
+  desk.drag("E4", "A4")
+  desk.stretch("E1", "E4")
+  expect desk.framed(colors.bad, 0.475) == ["E4"]
+  desk.tab.pointer_up()
+  desk.stretch("B4", "B1")
+  expect desk.framed(colors.bad, 0.475) == ["B4"]
+}
+
 test "a chosen base is forgotten in another yard" {
   desk = first_yard()
   desk.click("E4")
