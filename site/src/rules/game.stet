@@ -243,6 +243,8 @@ pub proof fn green_markers_mean_solved(game: Game) {
 // Starts a hint about a chimney that isn't yet right. Its argument builds on those that are.
 pub fn Game.hint(self) -> Lesson? {
   claim (result is none) == @is_solved()
+  claim never panics
+  claim terminates
   claim if result is some(lesson) {
     found = lesson.deduction
     lesson.page == 0

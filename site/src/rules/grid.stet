@@ -39,12 +39,8 @@ pub fn all_cells(side: Side) -> List<Cell> {
   var cells = List<Cell>()
   for row in 0..side {
     invariant cells.size == row * side
-    invariant every at, cell in cells { not cells[..at].has(cell) }
-    invariant every cell: Cell { cells.has(cell) == (cell.column < side and cell.row < row) }
 
     for column in 0..side {
-      invariant cells.size == row * side + column
-      invariant every at, cell in cells { not cells[..at].has(cell) }
       invariant every cell: Cell {
         cells.has(cell)
           == (cell.column < side and (cell.row < row or (cell.row == row and cell.column < column)))

@@ -193,6 +193,7 @@ fn shortage(yard: Yard, options: [List<Fall>]) -> Flaw? {
   none
 }
 
+// Shows that the most that `shortage` works out for a square can really be reached.
 spec fn heaviest_choice(options: [List<Fall>], cell: Cell) -> [Fall] {
   require options.all(falls => not falls.is_empty())
   claim is_among(result, options)

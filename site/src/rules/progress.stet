@@ -43,7 +43,6 @@ pub proof fn a_deduction_lasts(
   }
 }
 
-// A fall that still fits has the same flaw as before, since the other chimneys gain no options.
 proof fn a_flaw_lasts(
   yard: Yard,
   answer: [Fall],
@@ -58,6 +57,7 @@ proof fn a_flaw_lasts(
   claim has_flaw(yard, more, chimney, fall)
 
   if plain_flaw(yard, more, fall) is some(plain) {
+    // A fall that no longer fits has a plain flaw, which may be a new one.
     prove is_true(yard, more, chimney, fall, plain)
   } else {
     fits_among_fewer(yard, less, more, fall)
@@ -71,6 +71,7 @@ proof fn a_flaw_lasts(
       no_option_is_new(yard, answer, less, more, chimney, fall, other, option)
     }
 
+    // One that still fits has the same flaw as before, since the other chimneys gain no options.
     prove is_true(yard, more, chimney, fall, flaw)
   }
 }
@@ -95,14 +96,13 @@ proof fn no_option_is_new(
   if after[other] is none {
     fits_among_fewer(yard, before, after, option)
   } else if before[other] is none {
+    // This chimney has become known. Its true fall was an option all along, since its rubble and
+    // that of `fall` fit together even among more chimneys.
     prove every cell: Cell {
       rubble_on(before, cell) == rubble_on(less, cell) + fall.loads_on(cell)
     }
 
     prove extends(more, less.with_item_at(other, some(option)))
-    prove every cell: Cell {
-      rubble_on(less.with_item_at(other, some(option)), cell) <= rubble_on(more, cell)
-    }
 
     prove every cell: Cell {
       rubble_on(less, cell) + option.loads_on(cell) <= rubble_on(more, cell)

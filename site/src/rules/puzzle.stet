@@ -36,7 +36,6 @@ pub fn solve(yard: Yard) -> Puzzle? {
     }
 
     found = try next_deduction(yard, known)
-    prove is_deducible(yard, known, found.chimney, found.fall)
     prove every falls: List<Fall> {
       every plan: Plan {
         if completes(yard, plan, falls) and extends(plan, known) and plan[found.chimney] is none {
