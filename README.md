@@ -29,32 +29,57 @@ The brief leaves some things open, and they were decided like this.
 - A yard's chimneys all have different heights, from 3 to 9.
 - A move that breaks rule 3 is refused. One that only spoils a marker is allowed, and shown.
 - A hint builds on the chimneys that the player already has right, sets aside the others, and says which are which. A chimney that it fixes can't be moved, but Undo and Start over take it back.
+- When a hint says that another chimney would have nowhere to fall, or that a marker could get only so much, it counts just the falls that break no rule, stand on no measured rubble and put too much on no marker.
+- A link or a save holds only a yard's code, so a code has to open the same yard for good. A new generator needs new codes.
 
 ## What's proved
 
-These hold for every yard and every series of moves. The claims are in site/src/rules.
+These hold for every yard and every series of moves. The claims are in site/src/rules, and are about values. None says what the page draws.
+
+**The puzzle**
 
 - A fall's loads are 3, 2 and 1 on just the squares that rule 2 gives (fall.stet).
-- A plan never uses a chimney twice, and never has a fall that leaves the map or touches a shed or another base. A refused move changes nothing. A player who has made no mistake is never refused a chimney's true place, unless it's already fixed there (game.stet).
-- A game counts as solved exactly when its plan keeps rules 1 to 4 (game.stet, yard.stet).
-- Every puzzle has exactly one answer (puzzle.stet). That no other exists follows from the deductions. That the answer keeps the rules is checked each time a yard is opened.
-- A hint has a reason for every other placement of its chimney, from every square in every direction. Given the chimneys that it builds on, none of those placements is part of any answer (deduction.stet, inquiry.stet).
-- Each of those reasons is on a page before the hint's conclusion, the pages turn one at a time, and a hint fixes nothing until its conclusion (lesson.stet, game.stet).
-- A fixed chimney is always where it really fell, even if it comes from a damaged save, and a hint never removes a chimney that the player had right (game.stet).
+- A marker is short, exact or over just when the rubble laid on it is less than, equal to or more than was measured (game.stet, yard.stet).
+- A game counts as solved exactly when its plan keeps rules 1 to 4, which is exactly when every chimney is down and every marker is exact (game.stet).
+- No puzzle has a second answer, or two chimneys of one height (puzzle.stet). That its one answer keeps the rules is checked each time a yard is opened.
+
+**Moves** (game.stet)
+
+- A plan never uses a chimney twice, and never has a fall that leaves the map or touches a shed or another base.
+- A move is refused only for a reason that's true, and then it changes nothing. A player who has made no mistake is never refused a chimney's true place, unless it's already fixed there.
+- Laying a chimney leaves the others alone, except one on the same base. Lifting one leaves them all alone.
+
+**Hints**
+
+- A game that isn't solved always has a hint, in whatever order its chimneys were found. The hint builds on just those that the player has right (game.stet, progress.stet).
+- A hint has one reason for each other placement of its chimney, from every square in every direction. Given the chimneys that it builds on, none of those placements is part of any answer (deduction.stet).
+- Each reason is true as it's worded, with the right shed, marker, chimney and numbers (flaw.stet, inquiry.stet, reasons.stet). The proof covers the words after "If it fell north from C4,".
+- Each reason is on one page before the conclusion, and a page leaves standing just the placements that haven't been ruled out yet. The pages turn one at a time, and a hint fixes nothing until its conclusion (lesson.stet, game.stet).
+- A fixed chimney is always where it really fell, even if it comes from a damaged save. Fixing it lifts just the chimneys that touch its base or whose base it touches, and never one that the player had right (game.stet).
+
+**Links and saves**
+
+- A yard's code reads back as that yard, so no two share a link or a save. No two days share a seed (works.stet).
+- A game that's saved comes back whole, with the same chimneys fixed. Saving it changes no other yard's record, and a yard is ticked off once a solved game of it has been saved, and from then on (notebook.stet). The proof stops at the record, before it's turned into text.
+- A save never lays or fixes a chimney that it doesn't name (game.stet). The compiler checks that nothing else on the page makes a game in the way that a save does (app.stet). A save isn't asked to show that a hint was read, so someone who knows a chimney's place can mark it fixed by hand.
+
+That asking for a hint always ends, and without a panic, also relies on some of Stet's own library, which isn't proved.
 
 ## What's only tested
 
-- That a hint is always available. It's tried with every set of right chimneys, on the numbered yards and on 18 made-up ones.
-- The details and wording of a hint's reasons, such as which shed is hit, or the most that could reach a marker.
-- That the generator finishes. It tries again until it has a yard that can be solved, which can hold the page still for about a second on a large one.
-- Everything that's drawn or handled: the markers' colors, the bricks, the arrows, the finale, dragging, touch, keys, undo, links and saving. The page tests read the canvas's pixels back.
+- That a code opens the same yard from one version to the next. rules/links.tests holds the numbered yards, 52 fresh ones and 5 daily ones to their maps. A change to the generator or the solver that spared all of those would get through.
+- That days with different seeds get different yards, which is tried on 55 days.
+- That the generator finishes, and that the numbered yards can be solved. The generator tries again until it has a yard that can be, which can hold the page still for about a second on a large one.
+- That a save survives being turned into text, that one from the first version still opens, and that each kind of move is saved at once and reaches other tabs.
+- All the other sentences: a hint's headings, its counts, the placement that a reason names, and the messages about moves.
+- Everything that's drawn or handled: the markers' colors, the bricks, the arrows, the finale, dragging, touch, keys, undo and the address. The page tests read the canvas's pixels back. They can't read the digits drawn there, such as a marker's "+2".
 - When the rumble plays. Nobody has listened to it, or tried the page with a screen reader.
 
 ## The code
 
 | In site/src | |
 |-|-|
-| rules/ | The puzzle, the solver, the generator and the page's sentences, with no vars or views |
+| rules/ | The puzzle, the solver, the generator, what's saved and the page's sentences, with no vars or views |
 | state/ | The open yard, the move in hand, the open hint, the finale's clock and the saves |
 | picture/ | What's drawn on the canvas, from plain values |
 | views/, app.stet | The markup |
