@@ -12,7 +12,7 @@ html, body { background: var(--paper) }
 
 .page {
   /* The board is as large as it can be without making the window scroll. */
-  --board-size: clamp(22rem, min(100dvh - 7rem, 100vw - 27rem), 56rem);
+  --board-size: clamp(16rem, min(100dvh - 7rem, 100vw - 27rem), 56rem);
   width: fit-content;
   margin-inline: auto;
   padding: 1rem;
@@ -34,6 +34,9 @@ main {
   gap: 1.75rem;
   align-items: start;
 }
+
+/* The map stays in the window while the page scrolls to a hint's button, or to the finale's. */
+.easel { position: sticky; top: 0.5rem; z-index: 1 }
 
 aside { display: grid; grid-template-columns: minmax(0, 1fr); gap: 1rem }
 
@@ -83,11 +86,25 @@ canvas { display: block; width: 100%; aspect-ratio: 1; cursor: crosshair; touch-
 canvas.model { cursor: grab; touch-action: pan-y }
 
 @media (max-width: 52rem) {
-  .page { width: auto; max-width: 38rem; padding: 0.75rem }
+  .page { --board-size: clamp(16rem, min(100svh - 4rem, 100vw - 19.5rem), 30rem); padding: 0.5rem 0.75rem }
   .page > header { margin-bottom: 0.6rem }
   h1 { font-size: 1.25rem }
   h2 { font-size: 1.15rem }
-  main { grid-template-columns: minmax(0, 1fr); gap: 0.6rem }
+  main { grid-template-columns: var(--board-size) minmax(0, 22rem); gap: 0.6rem }
   aside { gap: 0.6rem }
   .tally { margin-top: -0.3rem }
+}
+
+/* With no room beside it, the map goes above the rest. */
+@media (max-width: 52rem) and (orientation: portrait), (width < 35rem) {
+  .page { width: auto; max-width: 38rem }
+  main { display: block }
+  .easel { position: static; padding-bottom: 0.6rem }
+}
+
+/* It stays there if that leaves room for a page of a hint, which then scrolls beneath it. */
+@media (max-width: 52rem) and (orientation: portrait) and (min-height: 34rem) {
+  html { --map-size: min(100vw - 1.5rem, 36.5rem, 100svh - 18rem); scroll-padding-top: calc(var(--map-size) + 0.85rem) }
+  .easel { position: sticky; top: 0; padding-top: 0.25rem; background: var(--paper) }
+  .stage { max-width: var(--map-size); margin-inline: auto }
 }

@@ -50,9 +50,11 @@ view Page() {
       </button>
     </header>
     <main>
-      <div class="stage">
-        <Board/>
-        if visit.is_surveying { <p class="curtain" role="status">"Surveying the yard…"</p> }
+      <div class="easel">
+        <div class="stage">
+          <Board/>
+          if visit.is_surveying { <p class="curtain" role="status">"Surveying the yard…"</p> }
+        </div>
       </div>
       if not visit.is_surveying { <Sidebar/> }
     </main>

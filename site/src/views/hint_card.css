@@ -14,6 +14,9 @@ h3 { margin: 0; font-size: 1.05rem }
 .reasoning { display: grid; align-content: space-between; gap: 0.5rem; min-height: 10.5rem }
 .argument { font-size: 1rem; line-height: 1.35 }
 
+/* When the page scrolls to that button, the reasoning above it comes too. */
+.primary { scroll-margin-top: 14rem }
+
 .spotlight { padding: 0.5rem 0.6rem 0.2rem; border-radius: 8px; background: var(--destructive-soft) }
 .spotlight p { min-height: 2lh }
 
