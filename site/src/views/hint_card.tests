@@ -178,3 +178,16 @@ test "Undo closes a hint, which may have built on the chimney that it takes back
   desk.press("ctrl+z")
   expect not desk.tab.is_visible("Rule them out") and desk.rack() == ["3", "4"]
 }
+
+test "a hint says that it doesn't count a fall that reaches one marker by spoiling another" {
+  desk = first_yard()
+  desk.drag("A1", "E1")
+  desk.drag("D4", "A4")
+  expect desk.marker("A4") == "exact" and desk.marker("C4") == "over"
+  desk.tab.click("Hint")
+  for _ in 0..3 { desk.tab.click("Rule them out") }
+  expect shown(desk, ".spotlight p")
+    == "If it fell east from A1, no rubble could reach A4, which measures 1."
+  expect shown(desk, ".argument")
+    == "Of the 5 left, 4 would leave a marker short, wherever the rest fell without spoiling a marker."
+}
