@@ -1,3 +1,4 @@
+import ./fall { all_falls }
 import ./samples { crossing, crossing_answer, fall_of }
 import ./works
 
@@ -65,4 +66,53 @@ test "a hint tells the chimneys that it builds on from those that it sets aside"
   game.place(fall_of(3, "H3", :south))
   expect footing((game.hint() else panic("there's no hint")).deduction, game)
     == "The hint builds on the 4, the 6 and the 7, which you have right. The hint sets aside the 3, which you don’t have right yet."
+}
+
+// Whether the page would show a marker in red under this fall, or a measured square under its base.
+fn spoils_a_marker(game: Game, fall: Fall) -> Bool {
+  var after = copy game
+  after.place(fall) catch _ { panic("that's not an allowed move") }
+  game.puzzle.yard.measures.any(it => {
+    (fall.touches(it.cell) and after.standing(it) == :over)
+      or (it.cell == fall.base and it.total > 0)
+  })
+}
+
+// The moves that a player could add to the plan, less any that the page says it doesn't count.
+fn counted_moves(game: Game, chimney: Int, page: Str) -> List<Fall> {
+  if game.plan[chimney] is some(laid) { return [laid] }
+  yard = game.puzzle.yard
+  all_falls(yard.side, yard.heights[chimney])
+    .filter(fall => game.refusal(fall) is none and game.chimney_on(fall.base) is none)
+    .filter(
+      fall => not (page.contains("without spoiling a marker") and spoils_a_marker(game, fall))
+    )
+}
+
+fn expect_unbeatable(game: Game, failure: Failure, page: Str) {
+  if failure.flaw is not :crowds_out(_) | :starves(_, _) { return }
+  var tried = copy game
+  tried.place(failure.fall)
+  if failure.flaw is :crowds_out(chimney) { expect counted_moves(tried, chimney, page).is_empty() }
+  if failure.flaw is :starves(measure, most) {
+    heaviest = List.filled_by(tried.plan.size, chimney => {
+      counted_moves(tried, chimney, page).map(it => Int(it.loads_on(measure.cell))).max() else 0
+    })
+
+    expect heaviest.sum() == most
+  }
+}
+
+// This goes by the game's own moves and markers, and not by the solver's idea of an option.
+test "a player who tries out a hint's reason can't do what it says can't be done" {
+  var game = Game(works.Works.numbered(each(1..=12)).puzzle())
+  while game.hint() is some(hint) {
+    var lesson = hint
+    while not lesson.is_concluded() {
+      for failure in lesson.failing() { expect_unbeatable(game, failure, argument(lesson)) }
+      lesson.go_on()
+    }
+
+    expect game.fix(lesson)
+  }
 }
