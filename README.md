@@ -29,7 +29,7 @@ The brief leaves some things open, and they were decided like this.
 - A yard's chimneys all have different heights, from 3 to 9.
 - A move that breaks rule 3 is refused. One that only spoils a marker is allowed, and shown.
 - A hint builds on the chimneys that the player already has right, sets aside the others, and says which are which. A chimney that it fixes can't be moved, but Undo and Start over take it back.
-- When a hint says that another chimney would have nowhere to fall, or that a marker could get only so much, it counts just the falls that break no rule, stand on no measured rubble and put too much on no marker.
+- When a hint says that another chimney would have nowhere to fall, or that a marker could get only so much, it counts just the allowed falls that spoil no marker, and its page says so. A fall spoils a marker by putting too much on it, or by standing on its rubble.
 - A link or a save holds only a yard's code, so a code has to open the same yard for good. A new generator needs new codes.
 
 ## What's proved

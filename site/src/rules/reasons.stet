@@ -33,9 +33,8 @@ pub fn argument(lesson: Lesson) -> Text {
       "Of the {before} left, {count} would hit another chimney’s base, or stand where one fell."
     :too_much =>
       "Of the {before} left, {count} would put more rubble on a marker than was measured."
-    :too_little =>
-      "Of the {before} left, {count} would leave a marker short, wherever the rest fell."
-    :crowding => "Of the {before} left, {count} would leave another chimney nowhere to fall."
+    :too_little => "Of the {before} left, {count} would leave a marker short, wherever the rest fell without spoiling a marker."
+    :crowding => "Of the {before} left, {count} would leave another chimney nowhere to fall without spoiling a marker."
   }
 }
 

@@ -34,8 +34,8 @@ test "each page's heading and argument fit the placements that it rules out" {
     "Standing in rubble. Of the 104 left, 23 would stand where rubble was found, but none falls on a base.",
     "A base gets hit. Of the 81 left, 10 would hit another chimney’s base, or stand where one fell.",
     "Too much on a marker. Of the 71 left, 31 would put more rubble on a marker than was measured.",
-    "Too little on a marker. Of the 40 left, 32 would leave a marker short, wherever the rest fell.",
-    "No room for another. Of the 8 left, 7 would leave another chimney nowhere to fall.",
+    "Too little on a marker. Of the 40 left, 32 would leave a marker short, wherever the rest fell without spoiling a marker.",
+    "No room for another. Of the 8 left, 7 would leave another chimney nowhere to fall without spoiling a marker.",
   ]
   expect argument(lesson) == "Only one placement is left. The 3 fell north from F8."
 }
