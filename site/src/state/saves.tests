@@ -1,5 +1,8 @@
+import json
 import test_tabs { css, open_blank_tab, open_tab, wait }
 import ../page { Desk, first_yard, solved_first_yard }
+import ../rules/notebook { Notebook }
+import ../rules/works { Works }
 
 with test_tabs
 
@@ -126,4 +129,22 @@ test "another tab's move closes a hint in its yard, and leaves one in another ya
   mover.drag("E4", "A4")
   expect_saved(reader, ["3", "4E4←"])
   expect not reader.tab.is_visible("Fix it there") and elsewhere.tab.is_visible("Rule them out")
+}
+
+// Another tab solves a yard, so lately that this one hasn't yet heard of it.
+fn solve_unheard(desk: Desk, solved: Works) {
+  text = desk.tab.stored(:local, "chimneys.notebook") else panic("nothing has been saved")
+  var saved = json.decode<Notebook>(text)
+  var game = Game(solved.puzzle())
+  for fall in copy game.puzzle.answer { game.place(fall) }
+  saved.save(solved, game)
+  desk.tab.store(:local, "chimneys.notebook", json.encode(saved), is_heard: false)
+}
+
+test "a move stays on the map though another tab has just saved another yard" {
+  desk = first_yard()
+  desk.drag("E3", "B3")
+  solve_unheard(desk, :numbered(2))
+  desk.drag("E4", "A4")
+  expect desk.rack() == ["3E3←", "4E4←"] and desk.tab.is_enabled("Undo")
 }
