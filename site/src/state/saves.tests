@@ -148,3 +148,41 @@ test "a move stays on the map though another tab has just saved another yard" {
   desk.drag("E4", "A4")
   expect desk.rack() == ["3E3←", "4E4←"] and desk.tab.is_enabled("Undo")
 }
+
+type Move = lay | lift | undo | redo | take_hint | start_over
+
+// Makes a move in a plan that has just the 3, and gives the rack that should follow.
+fn make(desk: Desk, move: Move) -> List<Text> {
+  match move {
+    :lay => desk.drag("B1", "B5")
+    :lift => desk.click("E3")
+    :undo => desk.tab.click("Undo")
+    :redo => desk.tab.click("Redo")
+    :take_hint => desk.take_hint()
+    :start_over => desk.tab.click("Start over")
+  }
+
+  match move {
+    :lay | :redo => ["3E3←", "4B1↓"]
+    :take_hint => ["3E3←", "4E4←"]
+    :lift | :undo | :start_over => ["3", "4"]
+  }
+}
+
+test "when two tabs save at once, the later move is shown and saved, and both ticks are kept" {
+  set_time_limit(120s)
+  (move, other) = (each(Move.all), Works.numbered(each(1, 2)))
+  desk = first_yard()
+  desk.drag("E3", "B3")
+  desk.drag("B1", "B5")
+  desk.tab.click("Undo")
+  solve_unheard(desk, other)
+  rack = make(desk, move)
+  wait(100ms)
+  expect desk.rack() == rack
+  expect desk.tab.is_enabled(if move == :undo { "Redo" } else { "Undo" })
+  desk.tab.reload()
+  expect desk.rack() == rack
+  desk.tab.click("Yards")
+  expect desk.tab.is_visible("{other.title()}, solved")
+}
