@@ -5,19 +5,19 @@ import ../rules/game { Game }
 import ../rules/notebook { Notebook }
 import ../rules/puzzle { Puzzle }
 import ../rules/works { Works }
-import ./visit
 
-live notebook = storage.slot("chimneys.notebook", Notebook {}, on.outside_change: visit.catch_up())
+live notebook = storage.slot("chimneys.notebook", Notebook {})
 live bookmark = storage.slot("chimneys.bookmark", "")
 live muting = storage.slot("chimneys.muted", false)
 
+pub live latest = @notebook.value
 pub live is_muted = @muting.value
 
 pub fn toggle_sound() { @muting.set(not @is_muted) }
 
-pub fn was_solved(works: Works) -> Bool { @notebook.value.was_solved(works) }
+pub fn was_solved(works: Works) -> Bool { @latest.was_solved(works) }
 
-pub fn load(works: Works, take puzzle: Puzzle) -> Game { @notebook.value.load(works, puzzle) }
+pub fn load(works: Works, take puzzle: Puzzle) -> Game { @latest.load(works, puzzle) }
 
 pub fn save(works: Works, game: Game) { @notebook.change(it => it.save(works, game)) }
 

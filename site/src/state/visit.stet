@@ -43,7 +43,12 @@ fn open(works: Works, take game: Game) {
 }
 
 // Takes up another tab's moves in this yard, which would otherwise be lost at this tab's next one.
-pub fn catch_up() {
+// It's a task so that it waits for a move to be saved. The slot's own handler can run in the middle
+// of saving, when the notebook doesn't yet have that move.
+task catch_up {
+  restart on saves.latest
+
+  if not @has_opened { return }
   saved = saves.load(play.works, play.game.puzzle)
   if saved != play.game { open(play.works, saved) }
 }
