@@ -96,3 +96,10 @@ test "a shortcut leaves the last yard alone while the next is being surveyed" {
   desk.tab.back()
   expect desk.rack() == ["3", "4E4←"]
 }
+
+test "a broken link says so, even if the yard that opens in its place is solved" {
+  desk = solved_first_yard()
+  desk.tab.visit("/?yard=smal-77")
+  expect desk.tab.is_visible("Solved. Stand well back!")
+  expect desk.tab.is_visible("That link doesn’t name a yard, so here’s another.")
+}
