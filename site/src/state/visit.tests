@@ -103,3 +103,22 @@ test "a broken link says so, even if the yard that opens in its place is solved"
   expect desk.tab.is_visible("Solved. Stand well back!")
   expect desk.tab.is_visible("That link doesn’t name a yard, so here’s another.")
 }
+
+test "a link is called broken just when it is, whatever yard was open last" {
+  set_time_limit(120s)
+  (last, hints) = each(("1", 0), ("1", 1), ("1", 2), ("small-77", 3))
+  desk = Desk { tab: open_tab("/?yard={last}"), side: 5 }
+  desk.tab.set_reduced_motion(true)
+  wait(1s)
+  for _ in 0..hints { desk.take_hint() }
+  notice = "That link doesn’t name a yard, so here’s another."
+  for (query, is_broken) in [("", false), ("?yard={last}", false), ("?yard=2027-02-30", true)] {
+    desk.tab.visit("/{query}")
+    wait(1s)
+    expect desk.tab.address() == "/?yard={last}" and desk.tab.is_visible(notice) == is_broken
+  }
+
+  desk.tab.click("Yards")
+  desk.tab.click("2. Claypit Lane")
+  expect not desk.tab.is_visible(notice)
+}
