@@ -67,6 +67,9 @@ view Page() {
 view Sidebar() {
   <aside>
     <h2>{play.works.title()}</h2>
+    if visit.is_stand_in {
+      <p role="status">"That link doesn’t name a yard, so here’s another."</p>
+    }
     if tutor.lesson is some(lesson) {
       <HintCard lesson={lesson}/>
     } else if show.is_on {

@@ -8,6 +8,9 @@ import ./saves
 import ./tutor
 
 pub var is_surveying = false
+
+// Whether the yard that's open stands in for a link that named none.
+pub var is_stand_in = false
 var has_opened = false
 
 live code = router.query("yard")
@@ -19,7 +22,7 @@ task follow_address {
   works = named else saves.last_opened()
   @is_surveying = false
   if named == some(play.works) and @has_opened { return }
-  is_broken = @code is not none and named is none
+  @is_stand_in = @code is not none and named is none
 
   // Making up a yard holds the page still, so it first gets a frame in which to say so.
   @is_surveying = works is not :numbered(_)
@@ -27,9 +30,6 @@ task follow_address {
   open(works, saves.load(works, works.puzzle()))
   @is_surveying = false
   saves.note_opened(works)
-  if is_broken {
-    play.tell("That link doesn’t name a yard, so here’s another.")
-  }
 
   // The address always ends up naming the yard, so that it can be shared or gone back to.
   if named is none { router.replace("?yard={works.code()}") }

@@ -64,7 +64,7 @@ test "today's yard goes by the player's own date" {
 test "a broken link opens another yard, and says so" {
   desk = Desk { tab: open_tab("/?yard=13"), side: 5 }
   expect desk.title() == "1. Potter’s Corner"
-  expect desk.message() == "That link doesn’t name a yard, so here’s another."
+  expect desk.tab.is_visible("That link doesn’t name a yard, so here’s another.")
 }
 
 test "each size of fresh yard is of that size, and the next is another of the same" {
