@@ -51,3 +51,13 @@ test "someone who asks for less motion is shown the end" {
   desk.tab.click("Watch again")
   expect desk.tab.is_visible("Skip")
 }
+
+test "the arrow keys turn the model too" {
+  desk = solved_first_yard()
+  desk.tab.click("Skip")
+  size = desk.tab.bounding_box(board()).width
+  expect desk.tab.color_at(board(), size * 0.05, size * 0.58).a == 255
+  desk.tab.focus(board())
+  desk.press("right right right")
+  expect desk.tab.color_at(board(), size * 0.05, size * 0.58).a == 0
+}
