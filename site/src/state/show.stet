@@ -51,10 +51,12 @@ pub fn replay() { @replays += 1 }
 
 pub fn skip() { @seconds = timeline.ends_at(@chimneys) }
 
+pub fn turn_by(radians: F64) { @turn += radians }
+
 pub fn grab(pointer: Int) { @spinning_pointer = pointer }
 
 pub fn let_go() { @spinning_pointer = none }
 
 pub fn spin(pointer: Int, radians: F64) {
-  if @spinning_pointer == some(pointer) { @turn += radians }
+  if @spinning_pointer == some(pointer) { turn_by(radians) }
 }

@@ -12,7 +12,7 @@ import ../state/tutor
 const map_label =
   "Map of the yard. Move with the arrow keys, and press Enter on a base and then on its tip."
 
-const model_label = "Model of the yard, with its chimneys falling between the sheds."
+const model_label = "Model of the yard, with its chimneys falling between the sheds. The left and right arrow keys turn it."
 
 pub view Board() {
   var canvas: HTMLCanvasElement? = none
@@ -77,13 +77,24 @@ fn move(event: PointerEvent) {
 }
 
 fn press_key(event: KeyEvent) {
-  if event.ctrl or event.alt or event.meta or show.is_on or tutor.lesson is not none { return }
+  if event.ctrl or event.alt or event.meta or tutor.lesson is not none { return }
+  if show.is_on { return turn_by_key(event) }
   match event.key {
     "ArrowUp" => hand.nudge(:north)
     "ArrowRight" => hand.nudge(:east)
     "ArrowDown" => hand.nudge(:south)
     "ArrowLeft" => hand.nudge(:west)
     "Enter" | " " => if not event.repeat and hand.cursor is some(cell) { hand.choose(cell) }
+    else => return
+  }
+
+  event.prevent_default()
+}
+
+fn turn_by_key(event: KeyEvent) {
+  match event.key {
+    "ArrowLeft" => show.turn_by(0.25)
+    "ArrowRight" => show.turn_by(-0.25)
     else => return
   }
 

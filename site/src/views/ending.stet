@@ -43,6 +43,6 @@ pub view Ending() {
         </li>
       }
     </ol>
-    <p class="muted">"Drag the yard to look round it."</p>
+    <p class="muted">"Drag the yard to look round it, or Tab to it and use the arrows."</p>
   </section>
 }
