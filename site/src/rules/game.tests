@@ -113,3 +113,8 @@ test "a saved game comes back, without whatever breaks a rule or is fixed in the
   game = Game.resume(crossing_puzzle(), [long, wrong, fall_of(3, "B1", :south)], [long, wrong])
   expect game.falls() == [wrong, long] and game.fixed_falls() == [long]
 }
+
+test "a save that calls every placement fixed doesn't get the answer picked out for it" {
+  guesses = fall.all_falls(5, 3) + fall.all_falls(5, 4)
+  expect Game.resume(crossing_puzzle(), [], guesses).falls().is_empty()
+}
