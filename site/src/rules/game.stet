@@ -50,10 +50,10 @@ pub fn Game.resume(take puzzle: Puzzle, falls: [Fall], fixed: [Fall]) -> Game {
     if is_save_of(saved, old puzzle, falls, fixed) { result == saved }
   }
 
-  // No save lays or fixes a chimney that it doesn't name, so none gives an answer away.
+  // A chimney is laid only where the save lays it, and fixed only if the save fixes it there too.
   claim every i, placed in result.plan {
     if placed is some(fall) {
-      fixed.has(fall) or (falls.has(fall) and not result.is_fixed[i])
+      falls.has(fall) and (fixed.has(fall) or not result.is_fixed[i])
     }
   }
 

@@ -118,3 +118,15 @@ test "a save that calls every placement fixed doesn't get the answer picked out 
   guesses = fall.all_falls(5, 3) + fall.all_falls(5, 4)
   expect Game.resume(crossing_puzzle(), [], guesses).falls().is_empty()
 }
+
+// The claim would still let the true falls be picked from among many that a save lays.
+test "a save lays just what the same moves would, whatever it calls fixed" (moves: List<u8>) {
+  guesses = (fall.all_falls(5, 3) + fall.all_falls(5, 4)).filter(it => it.is_within(5))
+  falls = moves.map(move => guesses[move % guesses.size])
+  var played = Game(crossing_puzzle())
+  for guess in falls {
+    played.place(guess) catch Refusal(_) { continue }
+  }
+
+  expect Game.resume(crossing_puzzle(), falls, guesses).plan == played.plan
+}
