@@ -79,7 +79,7 @@ pub fn Game.resume(take puzzle: Puzzle, falls: [Fall], fixed: [Fall]) -> Game {
     invariant game.puzzle == old puzzle
     invariant every i, placed in game.plan {
       if placed is some(laid) {
-        fixed.has(laid) or (falls.has(laid) and not game.is_fixed[i])
+        falls.has(laid) and (fixed.has(laid) or not game.is_fixed[i])
       }
     }
 
@@ -92,7 +92,9 @@ pub fn Game.resume(take puzzle: Puzzle, falls: [Fall], fixed: [Fall]) -> Game {
       }
     }
 
-    if game.puzzle.answer.find(fall) is some(chimney) { game.settle(chimney) }
+    if game.puzzle.answer.find(fall) is some(chimney) and game.plan[chimney] == some(fall) {
+      game.settle(chimney)
+    }
   }
 
   game
