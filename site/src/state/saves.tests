@@ -1,5 +1,5 @@
 import json
-import test_tabs { css, open_blank_tab, open_tab, wait }
+import test_tabs { BrowserTab, css, open_blank_tab, open_tab, wait }
 import ../page { Desk, first_yard, solved_first_yard }
 import ../rules/notebook { Notebook }
 import ../rules/works { Works }
@@ -185,4 +185,19 @@ test "when two tabs save at once, the later move is shown and saved, and both ti
   expect desk.rack() == rack
   desk.tab.click("Yards")
   expect desk.tab.is_visible("{other.title()}, solved")
+}
+
+// The list of yards on 2027-02-28, for someone who has solved these.
+fn picker_after(solved: [Text]) -> BrowserTab {
+  tab = open_blank_tab()
+  tab.set_time_zone("Pacific/Honolulu")
+  records = solved.map(code => "\"{code}\": \{\"was_solved\": true}").join(", ")
+  tab.store(:local, "chimneys.notebook", "\{\"records\": \{{records}}}")
+  tab.visit("/")
+  tab.click("Yards")
+  tab
+}
+
+test "a screen reader is told that today's yard is solved" {
+  expect picker_after(["2027-02-28"]).name_of(css(".tile:has(.solved)")) == "Today’s yard, solved"
 }
