@@ -201,3 +201,11 @@ fn picker_after(solved: [Text]) -> BrowserTab {
 test "a screen reader is told that today's yard is solved" {
   expect picker_after(["2027-02-28"]).name_of(css(".tile:has(.solved)")) == "Today’s yard, solved"
 }
+
+test "every yard's label says that it's solved just when its tile does" {
+  codes: List<Text> = ["2027-02-28"] + List.filled_by(12, at => "{at + 1}")
+  count = each(0, 7, 13)
+  tab = picker_after(codes[..count])
+  expect tab.count(css(".tile:has(.solved)[aria-label$=', solved']")) == count
+  expect tab.count(css(".tile:has(.solved), .tile[aria-label$=', solved']")) == count
+}
