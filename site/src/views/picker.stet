@@ -26,9 +26,7 @@ pub view Picker(on.close) {
         <li>
           <button
             class="plain tile"
-            aria-label={
-              if saves.was_solved(works) { "{works.title()}, solved" } else { works.title() }
-            }
+            aria-label={label(works, works.title())}
             aria-current={if works == play.works { "true" }}
             on.click={
               visit.go_to(works)
@@ -48,7 +46,7 @@ pub view Picker(on.close) {
       if @today is some(date) {
         <button
           class="plain tile"
-          aria-label="Today’s yard"
+          aria-label={label(:daily(date), "Today’s yard")}
           on.click={
             visit.go_to(:daily(date))
             on.close()
@@ -71,6 +69,10 @@ pub view Picker(on.close) {
       }
     </div>
   </dialog.Dialog>
+}
+
+fn label(works: Works, name: Str) -> Text {
+  if saves.was_solved(works) { "{name}, solved" } else { name }
 }
 
 view Caption(works: Works, text: Str) {
