@@ -5,6 +5,7 @@ A logic puzzle on a canvas. A cleared brickworks is mapped as a grid of sheds an
 - **Lay a chimney** by dragging from its base to its tip, or by choosing one and then the other with a click, a tap, or the arrow keys and Enter. The distance picks the chimney. Choose its base again to lift it.
 - **A marker** turns green when the rubble on it is exact, and red when there's too much.
 - **A hint** draws all of one chimney's placements as arrows, and rules them out a page at a time. Point at a red arrow, or step through them, to see why it fails.
+- **The finale** is a model of the yard. Turn it by dragging, or with the left and right arrow keys.
 - **There are** twelve numbered yards, a daily one, and endless fresh ones in three sizes. The address names the yard, so it can be shared. Plans are saved in the browser.
 
 It's written in Stet, whose pages are experimental. It has been tried only in Chromium, and needs Node 22.15 or later to run and test.
@@ -31,6 +32,13 @@ The brief leaves some things open, and they were decided like this.
 - A hint builds on the chimneys that the player already has right, sets aside the others, and says which are which. A chimney that it fixes can't be moved, but Undo and Start over take it back.
 - When a hint says that another chimney would have nowhere to fall, or that a marker could get only so much, it counts just the allowed falls that spoil no marker, and its page says so. A fall spoils a marker by putting too much on it, or by standing on its rubble.
 - A link or a save holds only a yard's code, so a code has to open the same yard for good. A new generator needs new codes.
+- Two tabs on one yard share its plan. If both move at the same instant, the later plan wins.
+
+## Questions for the owner
+
+- Should an unfinished fresh yard, or an earlier day's, be in the list of yards? Its plan is saved, but once another yard is open, only its link or the browser's Back button leads to it.
+- Should Undo outlast a reload or a change of yard? It doesn't, so after either of those a plan that Start over cleared is gone.
+- Should one damaged record cost only its own yard? Now it makes the whole save unreadable, and every plan and tick goes without a word. The page never writes such a record, and the old text is kept under `chimneys.notebook.unread`.
 
 ## What's proved
 
@@ -53,7 +61,7 @@ These hold for every yard and every series of moves. The claims are in site/src/
 
 - A game that isn't solved always has a hint, in whatever order its chimneys were found. The hint builds on just those that the player has right (game.stet, progress.stet).
 - A hint has one reason for each other placement of its chimney, from every square in every direction. Given the chimneys that it builds on, none of those placements is part of any answer (deduction.stet).
-- Each reason is true as it's worded, with the right shed, marker, chimney and numbers (flaw.stet, inquiry.stet, reasons.stet). The proof covers the words after "If it fell north from C4,".
+- Each reason is true as it's worded, with the right shed, marker, chimney and numbers (flaw.stet, inquiry.stet, reasons.stet). The proof covers the words after "If it fell north from C4,". In them, "could" and "nowhere" count only falls that spoil no marker.
 - Each reason is on one page before the conclusion, and a page leaves standing just the placements that haven't been ruled out yet. The pages turn one at a time, and a hint fixes nothing until its conclusion (lesson.stet, game.stet).
 - A fixed chimney is always where it really fell, even if it comes from a damaged save. Fixing it lifts just the chimneys that touch its base or whose base it touches, and never one that the player had right (game.stet).
 
@@ -61,7 +69,7 @@ These hold for every yard and every series of moves. The claims are in site/src/
 
 - A yard's code reads back as that yard, so no two share a link or a save. No two days share a seed (works.stet).
 - A game that's saved comes back whole, with the same chimneys fixed. Saving it changes no other yard's record, and a yard is ticked off once a solved game of it has been saved, and from then on (notebook.stet). The proof stops at the record, before it's turned into text.
-- A save never lays or fixes a chimney that it doesn't name (game.stet). The compiler checks that nothing else on the page makes a game in the way that a save does (app.stet). A save isn't asked to show that a hint was read, so someone who knows a chimney's place can mark it fixed by hand.
+- A save lays a chimney only where it says that it lies, and fixes it only if it says that too (game.stet). That it can't pick the true place from several is only tested. The compiler checks that nothing else on the page makes a game in the way that a save does (app.stet). A save isn't asked to show that a hint was read, so someone who has a chimney in its true place can mark it fixed by hand.
 
 That asking for a hint always ends, and without a panic, also relies on some of Stet's own library, which isn't proved.
 
@@ -71,8 +79,10 @@ That asking for a hint always ends, and without a panic, also relies on some of 
 - That days with different seeds get different yards, which is tried on 55 days.
 - That the generator finishes, and that the numbered yards can be solved. The generator tries again until it has a yard that can be, which can hold the page still for about a second on a large one.
 - That a save survives being turned into text, that one from the first version still opens, and that each kind of move is saved at once and reaches other tabs.
-- All the other sentences: a hint's headings, its counts, the placement that a reason names, and the messages about moves.
+- All the other sentences: a hint's headings, its counts, the placement that a reason names, and the messages about moves. So is a square's name, such as C4, which the proofs take as given.
+- That the page waits for a press before it turns a hint's page.
 - Everything that's drawn or handled: the markers' colors, the bricks, the arrows, the finale, dragging, touch, keys, undo and the address. The page tests read the canvas's pixels back. They can't read the digits drawn there, such as a marker's "+2".
+- That the whole map stays in the window through a hint and the finale, in nine shapes of window. In one that's under 560 pixels wide and under 544 tall, there's no room for that, and the map scrolls with the page.
 - When the rumble plays. Nobody has listened to it, or tried the page with a screen reader.
 
 ## The code
