@@ -4,7 +4,7 @@ A logic puzzle on a canvas. A cleared brickworks is mapped as a grid of sheds an
 
 - **Lay a chimney** by dragging from its base to its tip, or by choosing one and then the other with a click, a tap, or the arrow keys and Enter. The distance picks the chimney. Choose its base again to lift it.
 - **A marker** turns green when the rubble on it is exact, and red when there's too much.
-- **A hint** draws all of one chimney's placements as arrows, and rules them out a page at a time. Point at a red arrow, or step through them, to see why it fails.
+- **A hint** draws all of one chimney's placements as arrows, and rules them out a page at a time. Point at a red arrow, or step through them, to see why it fails. On the page about sheds and the map's edge, the red arrows are faint, except the one being explained.
 - **The finale** is a model of the yard. Turn it by dragging, or with the left and right arrow keys.
 - **There are** twelve numbered yards, a daily one, and endless fresh ones in three sizes. The address names the yard, so it can be shared. Plans are saved in the browser.
 
@@ -34,11 +34,9 @@ The brief leaves some things open, and they were decided like this.
 - A link or a save holds only a yard's code, so a code has to open the same yard for good. A new generator needs new codes.
 - Two tabs on one yard share its plan. If both move at the same instant, the later plan wins.
 
-## Questions for the owner
+## Limits
 
-- Should an unfinished fresh yard, or an earlier day's, be in the list of yards? Its plan is saved, but once another yard is open, only its link or the browser's Back button leads to it.
-- Should Undo outlast a reload or a change of yard? It doesn't, so after either of those a plan that Start over cleared is gone.
-- Should one damaged record cost only its own yard? Now it makes the whole save unreadable, and every plan and tick goes without a word. The page never writes such a record, and the old text is kept under `chimneys.notebook.unread`.
+Undo doesn't outlast a reload or a change of yard, so after either of those a plan that Start over cleared is gone.
 
 ## What's proved
 
