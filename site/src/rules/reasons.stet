@@ -27,8 +27,7 @@ pub fn argument(lesson: Lesson) -> Text {
   before = count + lesson.surviving().size
   match topic {
     :no_room => "It could stand on any square and fall four ways. Of those {before} placements, {count} would run off the map or hit a shed."
-    :buried =>
-      "Of the {before} left, {count} would stand where rubble was found, but none falls on a base."
+    :buried => "Of the {before} left, {count} would stand on a marker that shows rubble. No rubble can lie on a base."
     :clash =>
       "Of the {before} left, {count} would hit another chimney’s base, or stand where one fell."
     :too_much =>

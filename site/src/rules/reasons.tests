@@ -31,7 +31,7 @@ test "each page's heading and argument fit the placements that it rules out" {
 
   expect pages == [
     "Off the map or on a shed. It could stand on any square and fall four ways. Of those 256 placements, 152 would run off the map or hit a shed.",
-    "Standing in rubble. Of the 104 left, 23 would stand where rubble was found, but none falls on a base.",
+    "Standing in rubble. Of the 104 left, 23 would stand on a marker that shows rubble. No rubble can lie on a base.",
     "A base gets hit. Of the 81 left, 10 would hit another chimney’s base, or stand where one fell.",
     "Too much on a marker. Of the 71 left, 31 would put more rubble on a marker than was measured.",
     "Too little on a marker. Of the 40 left, 32 would leave a marker short, wherever the rest fell without spoiling a marker.",

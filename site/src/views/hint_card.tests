@@ -191,3 +191,11 @@ test "a hint says that it doesn't count a fall that reaches one marker by spoili
   expect shown(desk, ".argument")
     == "Of the 5 left, 4 would leave a marker short, wherever the rest fell without spoiling a marker."
 }
+
+test "the page about bases in rubble says what can't lie on a base" {
+  desk = Desk { tab: open_tab("/?yard=12"), side: 10 }
+  desk.tab.click("Hint")
+  desk.tab.click("Rule them out")
+  expect shown(desk, ".argument")
+    == "Of the 62 left, 15 would stand on a marker that shows rubble. No rubble can lie on a base."
+}
