@@ -8,7 +8,7 @@ import ./space { Point }
 
 const reach = 0.45
 
-pub fn draw_arrow(brush: Brush, fall: Fall, color: Color, size: F64 = 1.0) {
+pub fn draw_arrow(brush: Brush, fall: Fall, color: Color, size: F64 = 1.0, opacity: F64 = 1.0) {
   aim = aim_of(fall)
   (back, wing) = (0.37 - 0.1 * size, 0.13 * size)
   brush.polygon([
@@ -16,8 +16,8 @@ pub fn draw_arrow(brush: Brush, fall: Fall, color: Color, size: F64 = 1.0) {
     along(aim, back, aside: wing),
     along(aim, back, aside: -wing),
   ])
-  brush.stroke(colors.paper, 0.04 * size)
-  brush.fill(color)
+  brush.stroke(colors.paper, 0.04 * size, opacity: opacity)
+  brush.fill(color, opacity: opacity)
 }
 
 // The position of the fall whose arrow is nearest to a point, if any is within reach.

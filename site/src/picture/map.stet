@@ -25,6 +25,8 @@ pub data MapPicture {
   // The placements that a page of a hint rules out, and those that it leaves.
   failing: List<Fall> = [],
   surviving: List<Fall> = [],
+  // If one of the failing placements is singled out, the rest are drawn faintly.
+  singled_out: Fall? = none,
   // A fall that isn't in the plan, but whose rubble is counted for the sake of argument.
   supposed: Fall? = none,
 }
@@ -79,7 +81,9 @@ fn MapPicture.draw_markers(self, brush: Brush) {
 fn MapPicture.draw_pointers(self, brush: Brush) {
   // Hundreds of arrows at full size would hide the map.
   size = if @failing.size > 60 { 0.55 } else { 1.0 }
-  for fall in @failing { arrows.draw_arrow(brush, fall, colors.bad, size: size) }
+  opacity = if @singled_out is none { 1.0 } else { 0.4 }
+  for fall in @failing { arrows.draw_arrow(brush, fall, colors.bad, size: size, opacity: opacity) }
+  if @singled_out is some(fall) { arrows.draw_arrow(brush, fall, colors.bad) }
   for fall in @surviving { arrows.draw_arrow(brush, fall, colors.ink) }
   for fall in @targets { chalk.draw_target(brush, fall) }
   if @cursor is some(cell) { chalk.draw_frame(brush, cell, colors.ink, 0.03) }

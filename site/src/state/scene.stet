@@ -36,6 +36,7 @@ fn hint_picture(lesson: Lesson) -> MapPicture {
   failure = tutor.spotlit else return map
   map.wrong = gesture.aim_of(failure.fall)
   map.culprit = reasons.culprit(failure)
+  if lesson.topic() == some(:no_room) { map.singled_out = failure.fall }
   if found.yard.has_room_for(failure.fall) { map.supposed = failure.fall }
   map
 }

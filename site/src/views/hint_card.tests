@@ -5,19 +5,35 @@ import ../rules/grid
 
 with test_tabs
 
-// The placements whose arrows are drawn in this color.
-fn arrows(desk: Desk, color: Color) -> List<Text> {
-  var found = List<Text>()
+// The color at the middle of each placement's arrow, whether or not that's drawn.
+fn arrow_colors(desk: Desk) -> Map<Text, Color> {
+  var found = Map<Text, Color>()
   for cell in grid.all_cells(desk.side) {
     for heading in grid.Heading.all {
       (east, south) = (0.36 * F64(heading.across), 0.36 * F64(heading.down))
-      if desk.color(cell.name(), east: east, south: south) == color {
-        found.push("{cell.name()} {heading.name}")
-      }
+      found["{cell.name()} {heading.name}"] = desk.color(cell.name(), east: east, south: south)
     }
   }
 
   found
+}
+
+// The placements whose arrows are drawn in this color.
+fn arrows(desk: Desk, color: Color) -> List<Text> {
+  arrow_colors(desk).filter((_, drawn) => drawn == color).keys()
+}
+
+fn gap_to_red(color: Color) -> Int {
+  red = colors.bad
+  (color.red - red.red).abs() + (color.green - red.green).abs() + (color.blue - red.blue).abs()
+}
+
+// The placements whose arrows take the bare map from a fifth to three fifths of the way to red.
+fn faint_arrows(desk: Desk, bare: Map<Text, Color>) -> List<Text> {
+  arrow_colors(desk)
+    .filter((_, drawn) => drawn != colors.ink)
+    .filter((name, drawn) => 40 <= 100 * gap_to_red(drawn) / gap_to_red(bare[name]) <= 80)
+    .keys()
 }
 
 fn shown(desk: Desk, selector: Str) -> Text { desk.tab.texts(css(selector)).join(" ") }
@@ -132,12 +148,55 @@ fn red_bases(desk: Desk) -> List<Text> {
 test "each placement that a page rules out has a red arrow, and the one explained is drawn whole" {
   set_time_limit(120s)
   desk = first_yard()
+  bare = arrow_colors(desk)
   desk.tab.click("Hint")
-  expect arrows(desk, colors.bad).size == 92 and red_bases(desk) == ["D1"]
+  faint = faint_arrows(desk, bare)
+  expect red_bases(desk) == ["D1"]
+
+  // The arrows on that base show once another is being explained.
+  desk.tab.click("Previous placement")
+  expect Set.of(faint + faint_arrows(desk, bare)).size == 92
   for _ in 0..3 { desk.tab.click("Rule them out") }
   expect red_bases(desk) == ["A1"]
   expect arrows(desk, colors.bad).filter(arrow => not arrow.starts_with("A1"))
     == ["B1 south", "B5 north", "E5 north"]
+}
+
+// The arrows on a square that are drawn in full red, right out to their points.
+fn strong_arrows(desk: Desk, name: Str) -> List<grid.Heading> {
+  grid.Heading.all.filter(heading => {
+    (east, south) = (0.425 * F64(heading.across), 0.425 * F64(heading.down))
+    desk.color(name, east: east, south: south) == colors.bad
+  })
+}
+
+test "on the page about sheds and the edge, only the arrow that's being explained is strong" {
+  set_time_limit(120s)
+  desk = Desk { tab: open_tab("/?yard=12"), side: 10 }
+  bare = arrow_colors(desk)
+  desk.tab.click("Hint")
+  faint = faint_arrows(desk, bare)
+  expect strong_arrows(desk, "A1") == [:east] and strong_arrows(desk, "F7").is_empty()
+  (x, y) = desk.pixel("F7", south: 0.36)
+  desk.tab.point_at(board(), x, y)
+  expect shown(desk, ".spotlight p") == "If it fell south from F7, it would run off the map."
+  expect strong_arrows(desk, "F7") == [:south] and strong_arrows(desk, "A1").is_empty()
+  expect Set.of(faint + faint_arrows(desk, bare)).size == 338
+}
+
+test "each faint arrow can be stepped to, and has its own reason" {
+  set_time_limit(120s)
+  desk = Desk { tab: open_tab("/?yard=12"), side: 10 }
+  desk.tab.resize(360, 640)
+  desk.tab.click("Hint")
+  desk.tab.focus("Next placement")
+  var reasons = Set<Text>()
+  for _ in 0..338 {
+    reasons.add(shown(desk, ".spotlight p"))
+    desk.press("enter")
+  }
+
+  expect reasons.size == 338 and shown(desk, ".spotlight small") == "Red arrow 1 of 338"
 }
 
 test "a hint draws its chimney only on the last page, and Back turns back one page" {
