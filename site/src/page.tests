@@ -1,9 +1,10 @@
 // How the page tests find squares on the canvas, and read what's drawn there.
-import test_tabs { BrowserTab, css, open_tab }
+import test_tabs { BrowserTab, css, open_tab, wait }
 import ./picture/colors { Color }
 import ./rules/fall { Height }
 import ./rules/grid { Side }
 import ./rules/samples { cell }
+import ./rules/works { from_code }
 
 pub fn board() -> Text { css("#board") }
 
@@ -80,6 +81,13 @@ pub fn Desk.bricks(self, name: Str) -> Int {
 //     4 1 4 2 . .
 //     5 . . # . 0
 pub fn first_yard() -> Desk { Desk { tab: open_tab("/"), side: 5 } }
+
+// Follows a link to a yard, and waits for that to be surveyed.
+pub fn open_in(tab: BrowserTab, code: Str) -> Desk {
+  tab.visit("/?yard={code}")
+  wait(100ms)
+  Desk { tab, side: (from_code(code) else panic("no such yard")).puzzle().yard.side }
+}
 
 // The chimneys' heights, each followed by where it lies.
 pub fn Desk.rack(self) -> List<Text> {
