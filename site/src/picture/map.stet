@@ -82,7 +82,10 @@ fn MapPicture.draw_pointers(self, brush: Brush) {
   // Hundreds of arrows at full size would hide the map.
   size = if @failing.size > 60 { 0.55 } else { 1.0 }
   opacity = if @singled_out is none { 1.0 } else { 0.4 }
-  for fall in @failing { arrows.draw_arrow(brush, fall, colors.bad, size: size, opacity: opacity) }
+  for fall in @failing {
+    arrows.draw_arrow(brush, fall, colors.bad, size: size, opacity: opacity)
+  }
+
   if @singled_out is some(fall) { arrows.draw_arrow(brush, fall, colors.bad) }
   for fall in @surviving { arrows.draw_arrow(brush, fall, colors.ink) }
   for fall in @targets { chalk.draw_target(brush, fall) }
