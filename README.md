@@ -7,6 +7,7 @@ A logic puzzle on a canvas. A cleared brickworks is mapped as a grid of sheds an
 - **A hint** draws all of one chimney's placements as arrows, and rules them out a page at a time. Point at a red arrow, or step through them, to see why it fails. On the page about sheds and the map's edge, the red arrows are faint, except the one being explained.
 - **The finale** is a model of the yard. Turn it by dragging, or with the left and right arrow keys.
 - **There are** twelve numbered yards, a daily one, and endless fresh ones in three sizes. The address names the yard, so it can be shared. Plans are saved in the browser.
+- **An unfinished yard** has a chimney laid and has never been solved. Its tile in Yards says how many are laid. Fresh ones, and daily ones other than today's, are listed at the top, under Unfinished.
 
 It's written in Stet, whose pages are experimental. It has been tried only in Chromium, and needs Node 22.15 or later to run and test.
 
@@ -33,6 +34,7 @@ The brief leaves some things open, and they were decided like this.
 - When a hint says that another chimney would have nowhere to fall, or that a marker could get only so much, it counts just the allowed falls that spoil no marker, and its page says so. A fall spoils a marker by putting too much on it, or by standing on its rubble.
 - A link or a save holds only a yard's code, so a code has to open the same yard for good. A new generator needs new codes.
 - Two tabs on one yard share its plan. If both move at the same instant, the later plan wins.
+- Under Unfinished, the yard whose plan changed last comes first. Opening a yard doesn't move it, and nor does laying a chimney where it already lies. The order is that of the save's records, so no clock can upset it, and yards that haven't changed since an older version saved them come last.
 
 ## Limits
 
@@ -67,7 +69,9 @@ These hold for every yard and every series of moves. The claims are in site/src/
 
 - A yard's code reads back as that yard, so no two share a link or a save. No two days share a seed (works.stet).
 - A game that's saved comes back whole, with the same chimneys fixed. Saving it changes no other yard's record, and a yard is ticked off once a solved game of it has been saved, and from then on (notebook.stet). The proof stops at the record, before it's turned into text.
-- A save lays a chimney only where it says that it lies, and fixes it only if it says that too (game.stet). That it can't pick the true place from several is only tested. The compiler checks that nothing else on the page makes a game in the way that a save does (app.stet). A save isn't asked to show that a hint was read, so someone who has a chimney in its true place can mark it fixed by hand.
+- Unfinished has just the fresh yards, and the daily ones but today's, whose records lay one of their chimneys and have no tick. That takes in every such unticked yard that would open with a chimney laid, given that it has the chimneys of its size (notebook.stet).
+- Saving a changed plan makes its record the last, and keeps the others in their order. Saving the same plan moves none (notebook.stet).
+ where it says that it lies, and fixes it only if it says that too (game.stet). That it can't pick the true place from several is only tested. The compiler checks that nothing else on the page makes a game in the way that a save does (app.stet). A save isn't asked to show that a hint was read, so someone who has a chimney in its true place can mark it fixed by hand.
 
 That asking for a hint always ends, and without a panic, also relies on some of Stet's own library, which isn't proved.
 
@@ -77,6 +81,7 @@ That asking for a hint always ends, and without a panic, also relies on some of 
 - That days with different seeds get different yards, which is tried on 55 days.
 - That the generator finishes, and that the numbered yards can be solved. The generator tries again until it has a yard that can be, which can hold the page still for about a second on a large one.
 - That a save survives being turned into text, that one from the first version still opens, and that each kind of move is saved at once and reaches other tabs.
+- That a yard has the chimneys of its size, that each tile's count is right, that Unfinished runs from the last record to the first, and that 300 entries can be got past on a phone. A count goes by the record alone, so it includes a fall that was put on a shed by editing the save, though the yard opens without that.
 - All the other sentences: a hint's headings, its counts, the placement that a reason names, and the messages about moves. So is a square's name, such as C4, which the proofs take as given.
 - That the page waits for a press before it turns a hint's page.
 - Everything that's drawn or handled: the markers' colors, the bricks, the arrows, the finale, dragging, touch, keys, undo and the address. The page tests read the canvas's pixels back. They can't read the digits drawn there, such as a marker's "+2".

@@ -1,15 +1,16 @@
 // What's saved about each yard.
 import json { Json }
+import time
 import ./fall { Fall }
 import ./game { Game }
 import ./puzzle { Puzzle }
-import ./works { Works }
+import ./works { Works, a_code_reads_back, from_code }
 
 // A yard stays ticked off even if it's started over.
 data Record { falls: List<Fall> = [], fixed: List<Fall> = [], was_solved: Bool = false }
 pub Record is Json
 
-// The records are kept by their yards' codes.
+// The records are kept by their yards' codes. One whose plan changes goes to the end.
 pub data Notebook { records: Map<Text, Record> = Map() }
 pub Notebook is Json
 
@@ -17,9 +18,51 @@ fn Notebook.record_for(self, works: Works) -> Record { @records.get(works.code()
 
 pub fn Notebook.was_solved(self, works: Works) -> Bool { @record_for(works).was_solved }
 
+// This goes by the record alone, since making up hundreds of yards would take minutes.
+pub fn Notebook.chimneys_laid(self, works: Works) -> Int {
+  falls = @record_for(works).falls
+  works.heights().count(height => falls.any(fall => fall.height == height))
+}
+
+pub fn Notebook.is_unfinished(self, works: Works) -> Bool {
+  @chimneys_laid(works) > 0 and not @was_solved(works)
+}
+
+// The unfinished yards that have no tile of their own, starting with the one that changed last.
+pub fn Notebook.unfinished(self, today: time.Date?) -> List<Works> {
+  claim every works: Works {
+    result.has(works)
+      == (@is_unfinished(works) and match works {
+        :numbered(_) => false
+        :daily(date) => some(date) != today
+        :fresh(_, _) => true
+      })
+  }
+
+  prove every works: Works { from_code(works.code()) == some(works) } by {
+    a_code_reads_back(works)
+  }
+
+  @records.keys().reversed().filter_map(code => {
+    works = try from_code(code)
+    has_tile = works is :numbered(_) or (works is :daily(date) and some(date) == today)
+
+    // "large-07" names a yard in a link, but isn't where that yard's record is kept.
+    if works.code() == code and @is_unfinished(works) and not has_tile { some(works) } else { none }
+  })
+}
+
 pub fn Notebook.load(self, works: Works, take puzzle: Puzzle) -> Game {
   record = @record_for(works)
   Game.resume(puzzle, record.falls, record.fixed)
+}
+
+// Whatever the save holds, a yard that would open with a chimney laid is ticked or is unfinished.
+pub proof fn no_plan_is_overlooked(notebook: Notebook, works: Works, puzzle: Puzzle) {
+  require puzzle.yard.heights == works.heights()
+  claim every placed in notebook.load(works, puzzle).plan {
+    placed is none or notebook.was_solved(works) or notebook.is_unfinished(works)
+  }
 }
 
 pub fn Notebook.save(edit self, works: Works, game: Game) {
@@ -31,8 +74,35 @@ pub fn Notebook.save(edit self, works: Works, game: Game) {
     code == works.code() or @records.get(code) == (old @records).get(code)
   }
 
-  edit record = @records.get_or_insert(works.code(), Record {})
-  record.falls = game.falls()
-  record.fixed = game.fixed_falls()
-  if game.is_solved() { record.was_solved = true }
+  // The yard goes to the end just if its plan has changed, and the others keep their order.
+  spec codes = (old @records).keys()
+  claim if (old self).record_for(works).falls != game.falls() {
+    @records.keys() == codes.filter(code => code != works.code()) + [works.code()]
+  } else if codes.has(works.code()) {
+    @records.keys() == codes
+  }
+
+  was_solved = @was_solved(works) or game.is_solved()
+  record = Record { falls: game.falls(), fixed: game.fixed_falls(), was_solved }
+  if record.falls == @record_for(works).falls {
+    @records[works.code()] = record
+  } else {
+    @put_last(works.code(), record)
+  }
+}
+
+fn Notebook.put_last(edit self, code: Text, take record: Record) {
+  claim @records.keys() == (old @records).keys().filter(other => other != code) + [code]
+
+  proof codes_keep_their_order(@records.entry_list(), code)
+  @records.retain((other, _) => other != code)
+  prove @records.keys() == (old @records).keys().filter(other => other != code)
+  @records[code] = record
+}
+
+proof fn codes_keep_their_order(entries: [MapEntry<Text, Record>], gone: Text) {
+  claim entries.filter(it => it.key != gone).map(it => it.key)
+    == entries.map(it => it.key).filter(code => code != gone)
+
+  if entries.size > 0 { codes_keep_their_order(entries[..entries.size - 1], gone) }
 }

@@ -16,6 +16,8 @@ pub fn names(falls: [Fall]) -> Text {
   if last == 0 { all[0] } else { "{all[..last].join(", ")} and {all[last]}" }
 }
 
+pub fn tally(count: Int, chimneys: Int) -> Text { "{count} of {chimneys} chimneys laid" }
+
 pub fn refused(height: Int, reason: Refusal) -> Text {
   match reason {
     :unlisted => "No chimney here is {height.with_noun("square", "squares")} tall."

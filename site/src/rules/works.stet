@@ -1,5 +1,6 @@
 // The brickworks that can be played, and the codes that name them in links and saves.
 import time
+import ./fall { Height }
 import ./levels { levels }
 import ./puzzle { Puzzle, solve }
 import ./surveyor { Recipe, survey }
@@ -45,6 +46,15 @@ pub fn Works.title(self) -> Text {
     :numbered(number) => "{number}. {levels[number - 1].name}"
     :daily(date) => "Daily yard, {date}"
     :fresh(scale, seed) => "{scale.label} yard no. {seed}"
+  }
+}
+
+// The chimneys' heights, which are known without making up the yard.
+pub fn Works.heights(self) -> List<Height> {
+  match self {
+    :numbered(number) => levels[number - 1].heights
+    :daily(_) => recipe(:medium).heights
+    :fresh(scale, _) => recipe(scale).heights
   }
 }
 

@@ -53,4 +53,12 @@ test "a yard is made up at each scale, with a different height for each chimney"
   expect yard.side == recipe(scale).side and Set.of(yard.heights).size == yard.heights.size
 }
 
+test "a yard has the chimneys that it's listed with" {
+  made_up: List<Text> = ["2027-01-08", "small-3", "medium-0", "large-7"]
+  for code in made_up + List.filled_by(12, at => "{at + 1}") {
+    works = from_code(code) else panic("no such yard")
+    expect works.heights() == works.puzzle().yard.heights
+  }
+}
+
 expect levels.all(level => Set.of(level.heights).size == level.heights.size)

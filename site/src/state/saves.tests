@@ -1,6 +1,6 @@
 import json
 import test_tabs { BrowserTab, css, open_blank_tab, open_tab, wait }
-import ../page { Desk, first_yard, solved_first_yard }
+import ../page { Desk, first_yard, open_in, solved_first_yard }
 import ../rules/notebook { Notebook }
 import ../rules/works { Works }
 
@@ -93,6 +93,24 @@ test "a save from the first version still opens in its own yards, and can be fin
   expect desk.tab.is_visible("The 4, fixed west from E4")
   desk.tab.click("Yards")
   expect desk.tab.count(css(".solved")) == 1 and desk.tab.is_visible("2. Claypit Lane, solved")
+}
+
+test "a save from the first version has its counts, and its yards follow those changed since" {
+  tab = open_blank_tab()
+  tab.store(:local, "chimneys.notebook", first_notebook)
+  open_in(tab, "2027-03-01").take_hint()
+  tab.click("Yards")
+  expect tab.count(css(".unfinished .tile")) == 1
+  expect tab.texts(css(".tile"))[..4] == [
+    "Daily yard, 2027-01-08 4 of 5 chimneys laid",
+    "1. Potter’s Corner 2 of 2 chimneys laid",
+    "2. Claypit Lane Solved",
+    "3. Marl End 3 chimneys",
+  ]
+  expect tab.texts("Today’s yard, 1 of 5 chimneys laid") == ["Today’s yard 1 of 5 chimneys laid"]
+  open_in(tab, "large-7").drag("E6", "J6")
+  open_in(tab, "2027-01-08").tab.click("Yards")
+  expect tab.texts(css(".unfinished small")) == ["1 of 6 chimneys laid", "4 of 5 chimneys laid"]
 }
 
 // A second tab shows only what has been saved.

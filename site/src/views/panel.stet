@@ -1,5 +1,6 @@
 // What's beside the map while a yard is being solved.
 import icons { Icon }
+import ../rules/words
 import ../state/commands { run }
 import ../state/play
 import ./help { Rules }
@@ -11,7 +12,7 @@ pub view Panel() {
 
   <Rack/>
   <p class="tally">
-    <span>"{play.game.falls().size} of {play.yard.heights.size} chimneys laid"</span>
+    <span>{words.tally(play.game.falls().size, play.yard.heights.size)}</span>
     <span>"{@matched} of {@measures.size} markers match"</span>
   </p>
   <p class="message" role="status">{play.message}</p>

@@ -3,6 +3,7 @@ import icons { Icon }
 import locale
 import widgets/dialog
 import ../rules/levels { Level, levels }
+import ../rules/words
 import ../rules/works { LevelNumber, Scale, Works, recipe }
 import ../rules/yard { read_map }
 import ../state/play
@@ -11,6 +12,7 @@ import ../state/visit
 
 pub view Picker(on.close) {
   var today = locale.local_date(Clock.now())
+  live unfinished = saves.latest.unfinished(@today)
 
   <dialog.Dialog class="picker" aria-label="Choose a yard" on.close={on.close()}>
     <header>
@@ -19,26 +21,21 @@ pub view Picker(on.close) {
         <Icon name={icons.x}/>
       </button>
     </header>
+    if not @unfinished.is_empty() {
+      <section class="unfinished" aria-labelledby="unfinished">
+        <h3 id="unfinished">"Unfinished"</h3>
+        <ol>
+          for works in @unfinished key works.code() {
+            <Tile works={works} on.choose={on.close()}/>
+          }
+        </ol>
+      </section>
+      <h3>"Numbered yards"</h3>
+    }
     <ol>
-      for at, level in levels key at {
+      for at in 0..levels.size {
         number = LevelNumber.of(at + 1) else continue
-        works = Works.numbered(number)
-        <li>
-          <button
-            class="plain tile"
-            aria-label={label(works, works.title())}
-            aria-current={if works == play.works { "true" }}
-            on.click={
-              visit.go_to(works)
-              on.close()
-            }
-          >
-            <Thumbnail level={level}/>
-            <span>
-              {works.title()}<Caption works={works} text="{level.heights.size} chimneys"/>
-            </span>
-          </button>
-        </li>
+        <Tile works={:numbered(number)} on.choose={on.close()}/>
       }
     </ol>
     <h3>"Or a new one"</h3>
@@ -71,7 +68,30 @@ pub view Picker(on.close) {
   </dialog.Dialog>
 }
 
+view Tile(works: Works, on.choose) {
+  <li>
+    <button
+      class="plain tile"
+      aria-label={label(works, works.title())}
+      aria-current={if works == play.works { "true" }}
+      on.click={
+        visit.go_to(works)
+        on.choose()
+      }
+    >
+      if works is :numbered(number) { <Thumbnail level={levels[number - 1]}/> }
+      <span>{works.title()}<Caption works={works} text="{works.heights().size} chimneys"/></span>
+    </button>
+  </li>
+}
+
+fn progress(works: Works) -> Text? {
+  if not saves.latest.is_unfinished(works) { return none }
+  words.tally(saves.latest.chimneys_laid(works), works.heights().size)
+}
+
 fn label(works: Works, name: Str) -> Text {
+  if progress(works) is some(count) { return "{name}, {count}" }
   if saves.was_solved(works) { "{name}, solved" } else { name }
 }
 
@@ -79,7 +99,7 @@ view Caption(works: Works, text: Str) {
   if saves.was_solved(works) {
     <small class="solved"><Icon name={icons.check}/>"Solved"</small>
   } else {
-    <small>{text}</small>
+    <small>{progress(works) else text}</small>
   }
 }
 

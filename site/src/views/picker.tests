@@ -6,22 +6,103 @@ import ../rules/works { from_code }
 
 with test_tabs
 
-fn unfinished(desk: Desk) -> List<Text> { desk.tab.texts(css(".unfinished .tile")) }
+// Opens Yards, reads what's under Unfinished, and closes it.
+fn unfinished(desk: Desk) -> List<Text> {
+  desk.tab.click("Yards")
+  entries = desk.tab.texts(css(".unfinished .tile"))
+  expect desk.tab.is_visible("Unfinished") == not entries.is_empty()
+  desk.tab.click("Close")
+  entries
+}
 
 test "a fresh yard that has been begun can be found again in Yards" {
   large = open_in(open_blank_tab(), "large-7")
-  large.tab.click("Yards")
-  expect not large.tab.is_visible("Unfinished")
-  large.tab.click("Close")
+  expect unfinished(large).is_empty()
   large.drag("E6", "J6")
   large.tab.visit("/?yard=2")
   large.tab.reload()
-  large.tab.click("Yards")
-  expect large.tab.is_visible("Unfinished")
   expect unfinished(large) == ["Large yard no. 7 1 of 6 chimneys laid"]
+  large.tab.click("Yards")
   large.tab.click("Large yard no. 7, 1 of 6 chimneys laid")
   wait(1s)
   expect large.tab.is_visible("Lift the 5, which lies east from E6") and large.base("E6") == 5
+}
+
+test "the yard whose plan changed last comes first" {
+  set_time_limit(120s)
+  tab = open_blank_tab()
+  daily = "Daily yard, 2027-01-08 1 of 5 chimneys laid"
+  open_in(tab, "large-7").drag("E6", "J6")
+  open_in(tab, "2027-01-08").drag("B2", "B5")
+  large = open_in(tab, "large-7")
+  expect unfinished(large) == [daily, "Large yard no. 7 1 of 6 chimneys laid"]
+
+  // Laying a chimney where it already lies changes nothing.
+  large.drag("E6", "J6")
+  expect unfinished(large) == [daily, "Large yard no. 7 1 of 6 chimneys laid"]
+  large.drag("C9", "C1")
+  expect unfinished(large) == ["Large yard no. 7 2 of 6 chimneys laid", daily]
+  tab.click("Start over")
+  expect unfinished(large) == [daily]
+  tab.click("Undo")
+  expect unfinished(large) == ["Large yard no. 7 2 of 6 chimneys laid", daily]
+}
+
+test "a yard that has been solved isn't listed again" {
+  small = open_in(open_blank_tab(), "small-3")
+  small.tab.set_reduced_motion(true)
+  small.drag("D5", "A5")
+  small.drag("B4", "F4")
+  expect unfinished(small) == ["Small yard no. 3 2 of 3 chimneys laid"]
+  small.drag("A6", "A1")
+  expect unfinished(small).is_empty()
+  small.tab.click("Start over")
+  small.drag("D5", "A5")
+  expect small.rack() == ["3D5←", "4", "5"] and unfinished(small).is_empty()
+}
+
+// Saves the 5, east from E6, under each of these codes.
+fn store_begun(tab: BrowserTab, codes: [Text]) {
+  record = `{"falls": [{"base": {"column": 4, "row": 5}, "heading": "east", "height": 5}]}`
+  records = codes.map(code => "\"{code}\": {record}").join(", ")
+  tab.store(:local, "chimneys.notebook", "\{\"records\": \{{records}}}")
+}
+
+test "a record that no yard would open isn't listed" {
+  tab = open_blank_tab()
+  store_begun(tab, ["large-7", "large-07", "huge-1"])
+  expect unfinished(open_in(tab, "1")) == ["Large yard no. 7 1 of 6 chimneys laid"]
+}
+
+// A tab that was asleep hears of a move and its undoing as one save.
+test "another tab's save that changes only the order is taken up" {
+  desk = open_in(open_blank_tab(), "1")
+  store_begun(desk.tab, ["large-7", "large-8"])
+  entries = [8, 7].map(seed => "Large yard no. {seed} 1 of 6 chimneys laid")
+  expect unfinished(desk) == entries
+  store_begun(desk.tab, ["large-8", "large-7"])
+  expect unfinished(desk) == entries.reversed()
+}
+
+test "with 300 unfinished yards, the last of them and the tiles below can be chosen on a phone" {
+  set_time_limit(120s)
+  tab = open_blank_tab()
+  tab.resize(360, 640)
+  store_begun(tab, List.filled_by(300, at => "large-{at + 7}"))
+  desk = open_in(tab, "1")
+  expect unfinished(desk)
+    == List.filled_by(300, at => "Large yard no. {306 - at} 1 of 6 chimneys laid")
+  for (tile, laid) in [("Large yard no. 7, 1 of 6 chimneys laid", 1), ("Large", 0)] {
+    tab.click("Yards")
+    expect not tab.overflows_horizontally(css("dialog"))
+    tab.focus(tile)
+    box = tab.bounding_box(tile)
+    expect box.y >= 0.0 and box.y + box.height <= 640.0
+    tab.click(tile)
+    wait(100ms)
+    expect desk.title().starts_with("Large yard no. ")
+    expect tab.is_visible("{laid} of 6 chimneys laid")
+  }
 }
 
 // The tests' clock starts on this day.
@@ -77,6 +158,5 @@ test "after any play, Yards leads to every yard that was begun and never solved,
     expect desk.title() == title and desk.rack() == memory.rack
   }
 
-  tab.click("Yards")
   expect unfinished(desk) == entries
 }
