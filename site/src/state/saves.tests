@@ -151,8 +151,7 @@ test "another tab's move closes a hint in its yard, and leaves one in another ya
 
 // Another tab solves a yard, so lately that this one hasn't yet heard of it.
 fn solve_unheard(desk: Desk, solved: Works) {
-  text = desk.tab.stored(:local, "chimneys.notebook") else panic("nothing has been saved")
-  var saved = json.decode<Notebook>(text)
+  var saved = json.decode<Notebook>(saved_text(desk.tab))
   var game = Game(solved.puzzle())
   for fall in copy game.puzzle.answer { game.place(fall) }
   saved.save(solved, game)
@@ -226,4 +225,34 @@ test "every yard's label says that it's solved just when its tile does" {
   tab = picker_after(codes[..count])
   expect tab.count(css(".tile:has(.solved)[aria-label$=', solved']")) == count
   expect tab.count(css(".tile:has(.solved), .tile[aria-label$=', solved']")) == count
+}
+
+const yard_notice = "This yard’s saved plan couldn’t be read."
+
+fn notices(desk: Desk) -> List<Text> { desk.tab.texts(css("aside h2 + p[role=status]")) }
+
+fn saved_text(tab: BrowserTab) -> Text {
+  tab.stored(:local, "chimneys.notebook") else panic("nothing has been saved")
+}
+
+test "a damaged record costs only its own yard, which says so until the next move there" {
+  set_time_limit(120s)
+  tab = solved_first_yard().tab
+  twelfth = open_in(tab, "12")
+  twelfth.drag("A8", "J8")
+  sound = saved_text(tab)
+  damaged = each(sound.replace(`"height":9`, `"height":10`), sound.cut_text(`"12":`).0 + `"12":7}}`)
+  tab.store(:local, "chimneys.notebook", damaged, is_heard: false)
+  tab.reload()
+  first = open_in(tab, "1")
+  expect tab.is_visible("Next yard") and notices(first).is_empty()
+  expect notices(open_in(tab, "12")) == [yard_notice] and tab.is_visible("0 of 7 chimneys laid")
+  twelfth.drag("G9", "G1")
+  expect notices(twelfth).is_empty()
+  tab.reload()
+  expect twelfth.base("G9") == 8 and notices(twelfth).is_empty()
+  tab.click("Yards")
+  tab.click("1. Potter’s Corner, solved")
+  expect tab.is_visible("Next yard")
+  expect tab.stored(:local, "chimneys.notebook.unread") == some(damaged)
 }
