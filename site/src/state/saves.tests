@@ -1,4 +1,5 @@
 import json
+import random
 import test_tabs { BrowserTab, css, open_blank_tab, open_tab, wait }
 import ../page { Desk, first_yard, open_in, solved_first_yard }
 import ../rules/notebook { Notebook }
@@ -255,4 +256,36 @@ test "a damaged record costs only its own yard, which says so until the next mov
   tab.click("1. Potter’s Corner, solved")
   expect tab.is_visible("Next yard")
   expect tab.stored(:local, "chimneys.notebook.unread") == some(damaged)
+}
+
+// What Yards says of each yard, in no telling order.
+fn tiles(tab: BrowserTab) -> List<Text> {
+  tab.click("Yards")
+  texts = tab.texts(css(".tile"))
+  tab.click("Close")
+  texts.sorted()
+}
+
+test "whatever is written over part of a record, the other yards keep their plans and ticks" {
+  set_time_limit(120s)
+  scraps: List<Text> = ["", "10", "null", `"`, `{`, `}}`, `[`, `\`, `{"2": {}}`]
+  seed = each(0..scraps.size)
+  var rng = random.new(seed)
+  record = `{"falls": [{"base": {"column": 0, "row": 7}, "heading": "east", "height": 9}]}`
+  from = rng.below(record.size)
+  to = from + 1 + rng.below(record.size - from)
+  damaged = "{record[..from]}{scraps[seed]}{record[to..]}"
+  next = [`"1":`, `"2":`, `"2027-01-08":`][seed % 3]
+
+  tab = open_blank_tab()
+  tab.store(:local, "chimneys.notebook", first_notebook)
+  first = open_in(tab, "1")
+  sound_tiles = tiles(tab)
+  tab.store(:local, "chimneys.notebook", first_notebook.replace(next, "\"12\": {damaged}, {next}"))
+  tab.reload()
+  expect tiles(tab) == sound_tiles and first.rack() == ["3E3←", "4E4←"]
+  open_in(tab, "12").drag("G9", "G1")
+  tab.click("Undo")
+  expect open_in(tab, "1").rack() == ["3E3←", "4E4←"] and notices(first).is_empty()
+  expect tiles(tab) == sound_tiles
 }
