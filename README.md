@@ -71,7 +71,7 @@ These hold for every yard and every series of moves. The claims are in site/src/
 - A game that's saved comes back whole, with the same chimneys fixed. Saving it changes no other yard's record, and a yard is ticked off once a solved game of it has been saved, and from then on (notebook.stet). The proof stops at the record, before it's turned into text.
 - Unfinished has just the fresh yards, and the daily ones but today's, whose records lay one of their chimneys and have no tick. That takes in every such unticked yard that would open with a chimney laid, given that it has the chimneys of its size (notebook.stet).
 - Saving a changed plan makes its record the last, and keeps the others in their order. Saving the same plan moves none (notebook.stet).
- where it says that it lies, and fixes it only if it says that too (game.stet). That it can't pick the true place from several is only tested. The compiler checks that nothing else on the page makes a game in the way that a save does (app.stet). A save isn't asked to show that a hint was read, so someone who has a chimney in its true place can mark it fixed by hand.
+- A save lays a chimney only where it says that it lies, and fixes it only if it says that too (game.stet). That it can't pick the true place from several is only tested. The compiler checks that nothing else on the page makes a game in the way that a save does (app.stet). A save isn't asked to show that a hint was read, so someone who has a chimney in its true place can mark it fixed by hand.
 
 That asking for a hint always ends, and without a panic, also relies on some of Stet's own library, which isn't proved.
 
