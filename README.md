@@ -35,6 +35,10 @@ The brief leaves some things open, and they were decided like this.
 - A link or a save holds only a yard's code, so a code has to open the same yard for good. A new generator needs new codes.
 - Two tabs on one yard share its plan. If both move at the same instant, the later plan wins.
 - Under Unfinished, the yard whose plan changed last comes first. Opening a yard doesn't move it, and nor does laying a chimney where it already lies. The order is that of the save's records, so no clock can upset it, and yards that haven't changed since an older version saved them come last.
+- A record that can't be read costs only its own yard, which opens empty and unticked, and says so until the next move there. That goes too for damage that breaks the JSON around it, so long as one record can still be read. With no chimney laid, such a yard isn't under Unfinished.
+- If damage leaves two records under one code, one with a tick wins, and then the one with more chimneys.
+- If none of the save can be read, the page says so until the first move. A tab that was already open still has its plans, and puts them back at its next move.
+- The first move after any damage copies the save's whole text to `chimneys.notebook.unread`, over any earlier copy.
 
 ## Limits
 
@@ -71,6 +75,7 @@ These hold for every yard and every series of moves. The claims are in site/src/
 - A game that's saved comes back whole, with the same chimneys fixed. Saving it changes no other yard's record, and a yard is ticked off once a solved game of it has been saved, and from then on (notebook.stet). The proof stops at the record, before it's turned into text.
 - Unfinished has just the fresh yards, and the daily ones but today's, whose records lay one of their chimneys and have no tick. That takes in every such unticked yard that would open with a chimney laid, given that it has the chimneys of its size (notebook.stet).
 - Saving a changed plan makes its record the last, and keeps the others in their order. Saving the same plan moves none (notebook.stet).
+- A save that can be read whole is taken as it is. Of the records that are found in a damaged one, each that's sound and has its code to itself is kept, whatever the others hold (notebook.stet). Finding them is only tested.
 - A save lays a chimney only where it says that it lies, and fixes it only if it says that too (game.stet). That it can't pick the true place from several is only tested. The compiler checks that nothing else on the page makes a game in the way that a save does (app.stet). A save isn't asked to show that a hint was read, so someone who has a chimney in its true place can mark it fixed by hand.
 
 That asking for a hint always ends, and without a panic, also relies on some of Stet's own library, which isn't proved.
@@ -81,6 +86,7 @@ That asking for a hint always ends, and without a panic, also relies on some of 
 - That days with different seeds get different yards, which is tried on 55 days.
 - That the generator finishes, and that the numbered yards can be solved. The generator tries again until it has a yard that can be, which can hold the page still for about a second on a large one.
 - That a save survives being turned into text, that one from the first version still opens, and that each kind of move is saved at once and reaches other tabs.
+- That the records of a damaged save are found, which is tried with a slip at every place in a record and a cut at every place in a save. So are the two notices, and that the damaged text is kept aside.
 - That a yard has the chimneys of its size, that each tile's count is right, that Unfinished runs from the last record to the first, and that 300 entries can be got past on a phone. A count goes by the record alone, so it includes a fall that was put on a shed by editing the save, though the yard opens without that.
 - All the other sentences: a hint's headings, its counts, the placement that a reason names, and the messages about moves. So is a square's name, such as C4, which the proofs take as given.
 - That the page waits for a press before it turns a hint's page.

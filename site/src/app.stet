@@ -70,6 +70,11 @@ view Sidebar() {
     if visit.is_stand_in {
       <p role="status">"That link doesn’t name a yard, so here’s another."</p>
     }
+    if saves.is_unreadable {
+      <p role="status">"Your saved plans couldn’t be read."</p>
+    } else if saves.latest.is_lost(play.works) {
+      <p role="status">"This yard’s saved plan couldn’t be read."</p>
+    }
     if tutor.lesson is some(lesson) {
       <HintCard lesson={lesson}/>
     } else if show.is_on {

@@ -4,19 +4,72 @@ import time
 import ./fall { Fall }
 import ./game { Game }
 import ./puzzle { Puzzle }
+import ./salvage { Scrap }
 import ./works { Works, a_code_reads_back, from_code }
 
-// A yard stays ticked off even if it's started over.
-data Record { falls: List<Fall> = [], fixed: List<Fall> = [], was_solved: Bool = false }
+data Record {
+  falls: List<Fall> = [],
+  fixed: List<Fall> = [],
+  // A yard stays ticked off even if it's started over.
+  was_solved: Bool = false,
+  // This stands in for a record that couldn't be read, until the next move in its yard.
+  is_lost: Bool = false,
+}
+
 pub Record is Json
 
 // The records are kept by their yards' codes. One whose plan changes goes to the end.
 pub data Notebook { records: Map<Text, Record> = Map() }
 pub Notebook is Json
 
+// A damaged record costs only its own yard. Returns none if none of the save can be read.
+pub fn from_text(save: Str) -> Notebook? {
+  claim if json.try_decode<Notebook>(save) is some(whole) { identical(result, some(whole)) }
+
+  if json.try_decode<Notebook>(save) is some(whole) { return whole }
+  if salvage.by_structure(save) is some(scraps) { return piece_together(scraps) }
+  found = piece_together(salvage.by_codes(save))
+  if found.records.all((_, record) => record.is_lost) { none } else { found }
+}
+
+fn piece_together(scraps: [Scrap]) -> Notebook {
+  // A sound record is kept, whatever is in those with other codes.
+  claim every scrap in scraps {
+    if json.try_decode<Record>(scrap.text) is some(record) and is_alone(scrap, scraps) {
+      result.records.get(scrap.code) == some(record)
+    }
+  }
+
+  var records = Map<Text, Record>()
+  for at, scrap in scraps {
+    invariant every code, _ in records { scraps[..at].any(it => it.code == code) }
+    invariant every done in scraps[..at] {
+      if json.try_decode<Record>(done.text) is some(sound) and is_alone(done, scraps) {
+        records.get(done.code) == some(sound)
+      }
+    }
+
+    record = json.try_decode<Record>(scrap.text) else Record { is_lost: true }
+
+    // Damage can look like another yard's code, and mustn't wipe out that yard's record.
+    if records.get(scrap.code) is some(rival) and rival.worth() >= record.worth() { continue }
+    records[scrap.code] = record
+  }
+
+  Notebook { records }
+}
+
+spec fn is_alone(scrap: Scrap, scraps: [Scrap]) -> Bool {
+  every other in scraps { other.code != scrap.code or other == scrap }
+}
+
+fn Record.worth(self) -> (Bool, Int, Bool) { (@was_solved, @falls.size, not @is_lost) }
+
 fn Notebook.record_for(self, works: Works) -> Record { @records.get(works.code()) else Record {} }
 
 pub fn Notebook.was_solved(self, works: Works) -> Bool { @record_for(works).was_solved }
+
+pub fn Notebook.is_lost(self, works: Works) -> Bool { @record_for(works).is_lost }
 
 // This goes by the record alone, since making up hundreds of yards would take minutes.
 pub fn Notebook.chimneys_laid(self, works: Works) -> Int {
@@ -66,7 +119,7 @@ pub proof fn no_plan_is_overlooked(notebook: Notebook, works: Works, puzzle: Puz
 }
 
 pub fn Notebook.save(edit self, works: Works, game: Game) {
-  claim @load(works, game.puzzle) == game
+  claim @load(works, game.puzzle) == game and not @is_lost(works)
   claim @was_solved(works) == ((old self).was_solved(works) or game.is_solved())
 
   // No other yard's plan or tick is touched.
@@ -83,7 +136,7 @@ pub fn Notebook.save(edit self, works: Works, game: Game) {
   }
 
   was_solved = @was_solved(works) or game.is_solved()
-  record = Record { falls: game.falls(), fixed: game.fixed_falls(), was_solved }
+  record = Record { falls: game.falls(), fixed: game.fixed_falls(), was_solved, is_lost: false }
   if record.falls == @record_for(works).falls {
     @records[works.code()] = record
   } else {

@@ -1,17 +1,23 @@
 // What the browser remembers: the plan for each yard, which yard was open last, and whether
 // the sound is off.
+import json
 import storage
 import ../rules/game { Game }
-import ../rules/notebook { Notebook }
+import ../rules/notebook { Notebook, from_text }
 import ../rules/puzzle { Puzzle }
 import ../rules/works { Works }
 
-live notebook = storage.slot("chimneys.notebook", Notebook {})
+const notebook_key = "chimneys.notebook"
+
+live notebook = storage.slot(notebook_key, Notebook {}, from_text: from_text)
 live bookmark = storage.slot("chimneys.bookmark", "")
 live muting = storage.slot("chimneys.muted", false)
 
 pub live latest = @notebook.value
 pub live is_muted = @muting.value
+
+// A move ends this, even if the browser has no room to save it.
+pub live is_unreadable = @notebook.is_unreadable and @latest.records.is_empty()
 
 pub fn toggle_sound() { @muting.set(not @is_muted) }
 
@@ -19,7 +25,18 @@ pub fn was_solved(works: Works) -> Bool { @latest.was_solved(works) }
 
 pub fn load(works: Works, take puzzle: Puzzle) -> Game { @latest.load(works, puzzle) }
 
-pub fn save(works: Works, game: Game) { @notebook.change(it => it.save(works, game)) }
+pub fn save(works: Works, game: Game) {
+  keep_damage_aside()
+  @notebook.change(it => it.save(works, game))
+}
+
+// The slot does this by itself only if none of the text can be read.
+fn keep_damage_aside() {
+  text = Storage.get(:local, notebook_key) else return
+  if json.try_decode<Notebook>(text) is none {
+    _ = Storage.set(:local, "{notebook_key}.unread", text)
+  }
+}
 
 pub fn last_opened() -> Works { works.from_code(@bookmark.value) else :numbered(1) }
 

@@ -258,6 +258,65 @@ test "a damaged record costs only its own yard, which says so until the next mov
   expect tab.stored(:local, "chimneys.notebook.unread") == some(damaged)
 }
 
+test "a yard's notice outlasts moves elsewhere, reloads and a refused move, and so does the text" {
+  damaged = `{"records": {"1": {"was_solved": true, "falls": 7}, "2": null}}`
+  tab = open_blank_tab()
+  tab.store(:local, "chimneys.notebook", damaged)
+  open_in(tab, "12").drag("G9", "G1")
+  open_in(tab, "2").drag("A6", "A1")
+  first = open_in(tab, "1")
+  first.drag("B2", "E2")
+  expect notices(first) == [yard_notice] and tiles(tab).has("1. Potter’s Corner 2 chimneys")
+  first.drag("E4", "A4")
+  tab.click("Undo")
+  expect notices(first).is_empty()
+  expect tab.stored(:local, "chimneys.notebook.unread") == some(damaged)
+}
+
+test "a move keeps the sound records of a save whose damage this tab hasn't yet heard of" {
+  desk = first_yard()
+  damaged = first_notebook.replace(`"height": 6`, `"height": six`)
+  desk.tab.store(:local, "chimneys.notebook", damaged, is_heard: false)
+  desk.drag("E4", "A4")
+  expect desk.rack() == ["3", "4E4←"] and tiles(desk.tab).has("2. Claypit Lane Solved")
+  expect desk.tab.stored(:local, "chimneys.notebook.unread") == some(damaged)
+  expect notices(open_in(desk.tab, "2027-01-08")) == [yard_notice]
+}
+
+test "if none of the save can be read, the page says so until the first move" {
+  tab = open_blank_tab()
+  tab.store(:local, "chimneys.notebook", "[oops")
+  expect notices(open_in(tab, "2")) == ["Your saved plans couldn’t be read."]
+  first = open_in(tab, "1")
+  expect notices(first) == ["Your saved plans couldn’t be read."] and first.rack() == ["3", "4"]
+  first.drag("E4", "A4")
+  expect notices(first).is_empty()
+  tab.reload()
+  expect notices(first).is_empty() and first.rack() == ["3", "4E4←"]
+  expect tab.stored(:local, "chimneys.notebook.unread") == some("[oops")
+}
+
+test "a notice goes at the first move even if that can't be saved, and the damaged text stays" {
+  damaged = each("[oops", `{"records": {"1": 7}}`)
+  tab = open_blank_tab()
+  tab.store(:local, "chimneys.notebook", damaged)
+  tab.set_storage_full(true)
+  first = open_in(tab, "1")
+  expect notices(first).size == 1
+  first.drag("E4", "A4")
+  expect notices(first).is_empty() and first.rack() == ["3", "4E4←"] and saved_text(tab) == damaged
+}
+
+test "a tab that's open when the whole save is damaged puts its plans back at the next move" {
+  tab = open_blank_tab()
+  tab.store(:local, "chimneys.notebook", first_notebook)
+  twelfth = open_in(tab, "12")
+  tab.store(:local, "chimneys.notebook", "[oops", is_heard: each(true, false))
+  expect notices(twelfth).is_empty()
+  twelfth.drag("G9", "G1")
+  expect open_in(tab, "1").rack() == ["3E3←", "4E4←"]
+}
+
 // What Yards says of each yard, in no telling order.
 fn tiles(tab: BrowserTab) -> List<Text> {
   tab.click("Yards")
