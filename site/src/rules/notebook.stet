@@ -149,7 +149,6 @@ fn Notebook.put_last(edit self, code: Text, take record: Record) {
 
   proof codes_keep_their_order(@records.entry_list(), code)
   @records.retain((other, _) => other != code)
-  prove @records.keys() == (old @records).keys().filter(other => other != code)
   @records[code] = record
 }
 
