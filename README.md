@@ -5,9 +5,10 @@ A logic puzzle on a canvas. A cleared brickworks is mapped as a grid of sheds an
 - **Lay a chimney** by dragging from its base to its tip, or by choosing one and then the other with a click, a tap, or the arrow keys and Enter. The distance picks the chimney. Choose its base again to lift it.
 - **A marker** turns green when the rubble on it is exact, and red when there's too much.
 - **A hint** draws all of one chimney's placements as arrows, and rules them out a page at a time. Point at a red arrow, or step through them, to see why it fails. On the page about sheds and the map's edge, the red arrows are faint, except the one being explained.
+- **The pencil** counts and draws the placements that are still open, for a chimney or a marker. With it, strike a placement out, or note that a square has no base, no rubble or neither.
 - **The finale** is a model of the yard. Turn it by dragging, or with the left and right arrow keys.
 - **There are** twelve numbered yards, a daily one, and endless fresh ones in three sizes. The address names the yard, so it can be shared. Plans are saved in the browser.
-- **An unfinished yard** has a chimney laid and has never been solved. Its tile in Yards says how many are laid. Fresh ones, and daily ones other than today's, are listed at the top, under Unfinished.
+- **An unfinished yard** has a chimney laid or a pencil mark, and has never been solved. Its tile in Yards counts both. Fresh ones, and daily ones other than today's, are listed at the top, under Unfinished.
 
 It's written in Stet, whose pages are experimental. It has been tried only in Chromium, and needs Node 22.15 or later to run and test.
 
@@ -33,12 +34,32 @@ The brief leaves some things open, and they were decided like this.
 - A hint builds on the chimneys that the player already has right, sets aside the others, and says which are which. A chimney that it fixes can't be moved, but Undo and Start over take it back.
 - When a hint says that another chimney would have nowhere to fall, or that a marker could get only so much, it counts just the allowed falls that spoil no marker, and its page says so. A fall spoils a marker by putting too much on it, or by standing on its rubble.
 - A link or a save holds only a yard's code, so a code has to open the same yard for good. A new generator needs new codes.
-- Two tabs on one yard share its plan. If both move at the same instant, the later plan wins.
-- Under Unfinished, the yard whose plan changed last comes first. Opening a yard doesn't move it, and nor does laying a chimney where it already lies. The order is that of the save's records, so no clock can upset it, and yards that haven't changed since an older version saved them come last.
-- A record that can't be read costs only its own yard, which opens empty and unticked, and says so until the next move there. That goes too for damage that breaks the JSON around it, so long as one record can still be read. With no chimney laid, such a yard isn't under Unfinished.
-- If damage leaves two records under one code, one with a tick wins, and then the one with more chimneys.
+- Two tabs on one yard share its plan and its marks. If both move at the same instant, the later plan wins.
+- Under Unfinished, the yard whose plan or marks changed last comes first. Opening a yard doesn't move it, and nor does laying a chimney where it already lies. The order is that of the save's records, so no clock can upset it, and yards that haven't changed since an older version saved them come last.
+- A record that can't be read costs only its own yard, which opens empty and unticked, and says so until the next move there. That goes too for damage that breaks the JSON around it, so long as one record can still be read. With no chimney laid and no mark, such a yard isn't under Unfinished.
+- If damage leaves two records under one code, one with a tick wins, then the one with more chimneys, and then the one with more marks.
 - If none of the save can be read, the page says so until the first move. A tab that was already open still has its plans, and puts them back at its next move.
 - The first move after any damage copies the save's whole text to `chimneys.notebook.unread`, over any earlier copy.
+
+### The pencil
+
+A placement is *possible* if, with the other laid chimneys where they lie, it stays on the map, keeps rule 3 and spoils no marker. It's *open* if it's possible and no mark rules it out. A mark is a strike or a note. These must always hold.
+
+- If the laid chimneys are right and no mark contradicts the answer, every chimney's true placement is open.
+- The pencil shows exactly the open placements, going by what's on the map and never by the answer.
+- Marks never change where a chimney may be laid, whether a yard is solved, or which chimney a hint fixes and where.
+
+And this is how it works.
+
+- The Pencil button and P turn it on and off, and it starts off in each yard. While it's on, neither the map nor the rack lays or lifts a chimney, and the rack counts each chimney's open placements, even a fixed one's.
+- Choosing a chimney in the rack studies it, which draws its open placements as arrows and its possible but struck ones as crossed arrows. With no chimney studied, choosing a marker studies that, which draws just the open placements of unlaid chimneys that would put rubble on it.
+- A study ends when its subject is chosen again, at Escape, or when the pencil is turned off. Undo, a hint and another tab's move leave the pencil and the study as they are.
+- A drag from base to tip strikes a placement out or restores it, and then studies its chimney. So does choosing a base and then a tip, while any chimney is studied.
+- Striking an impossible placement is refused, and changes nothing, not even what's studied. A strike whose placement has become impossible is kept and isn't drawn, and can still be restored.
+- With no chimney studied, choosing a square with no shed or marker turns its note from none to "no base", "no rubble", "empty" and back. That goes for a tap on a marker's arrow too, so by touch those are named by stepping through them.
+- Laying a chimney against a mark keeps the mark, and the message ends with "You had ruled that out." So does a hint's conclusion, and fixing the chimney then erases just the marks that ruled it out. An "empty" note is erased whole.
+- Each change of a mark is a move, which is saved and can be undone. Start over clears the marks too.
+- P closes a hint, as Undo does, and does nothing in the finale.
 
 ## Limits
 
