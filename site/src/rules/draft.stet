@@ -22,6 +22,28 @@ pub fn Draft.new(take game: Game) -> Draft {
   Draft { game, marks: [] }
 }
 
+// Picks up saved marks. The save isn't trusted, so any that the pencil couldn't make is left out.
+pub fn Draft.resume(take game: Game, saved: [Mark]) -> Draft {
+  claim result.game == old game
+  claim every mark in result.marks { saved.has(mark) }
+
+  // A sound save comes back whole.
+  claim every draft: Draft {
+    if draft.game == old game and draft.marks == saved { result == draft }
+  }
+
+  var marks = List<Mark>()
+  for mark in saved {
+    if mark.suits(game.puzzle.yard) and not marks.any(kept => kept.overlaps(mark)) {
+      marks.push(mark)
+    }
+  }
+
+  Draft { game, marks }
+}
+
+pub fn Draft.is_blank(self) -> Bool { @game.falls().is_empty() and @marks.is_empty() }
+
 pub fn Draft.place(edit self, fall: Fall) {
   claim succeeds == ((old @game).refusal(fall) is none)
   claim @marks == old @marks

@@ -1,4 +1,5 @@
 // What a player can write on the map in pencil, and which placements that rules out.
+import json { Json }
 import ./fall { Fall }
 import ./grid { Cell }
 import ./yard { Yard }
@@ -9,7 +10,10 @@ pub table Note | label: Str {
   empty        | "empty"
 }
 
+Note is Json
+
 pub type Mark = strike(fall: Fall) | note(cell: Cell, note: Note)
+Mark is Json
 
 pub fn Mark.rules_out(self, fall: Fall) -> Bool {
   claim result == is_against(self, fall)

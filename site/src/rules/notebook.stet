@@ -1,8 +1,10 @@
 // What's saved about each yard.
 import json { Json }
 import time
+import ./draft { Draft }
 import ./fall { Fall }
 import ./game { Game }
+import ./marks { Mark }
 import ./puzzle { Puzzle }
 import ./salvage { Scrap }
 import ./works { Works, a_code_reads_back, from_code }
@@ -10,6 +12,7 @@ import ./works { Works, a_code_reads_back, from_code }
 data Record {
   falls: List<Fall> = [],
   fixed: List<Fall> = [],
+  marks: List<Mark> = [],
   // A yard stays ticked off even if it's started over.
   was_solved: Bool = false,
   // This stands in for a record that couldn't be read, until the next move in its yard.
@@ -18,7 +21,7 @@ data Record {
 
 pub Record is Json
 
-// The records are kept by their yards' codes. One whose plan changes goes to the end.
+// The records are kept by their yards' codes. One whose plan or marks change goes to the end.
 pub data Notebook { records: Map<Text, Record> = Map() }
 pub Notebook is Json
 
@@ -63,7 +66,9 @@ spec fn is_alone(scrap: Scrap, scraps: [Scrap]) -> Bool {
   every other in scraps { other.code != scrap.code or other == scrap }
 }
 
-fn Record.worth(self) -> (Bool, Int, Bool) { (@was_solved, @falls.size, not @is_lost) }
+fn Record.worth(self) -> (Bool, Int, Int, Bool) {
+  (@was_solved, @falls.size, @marks.size, not @is_lost)
+}
 
 fn Notebook.record_for(self, works: Works) -> Record { @records.get(works.code()) else Record {} }
 
@@ -77,8 +82,10 @@ pub fn Notebook.chimneys_laid(self, works: Works) -> Int {
   works.heights().count(height => falls.any(fall => fall.height == height))
 }
 
+pub fn Notebook.marks_made(self, works: Works) -> Int { @record_for(works).marks.size }
+
 pub fn Notebook.is_unfinished(self, works: Works) -> Bool {
-  @chimneys_laid(works) > 0 and not @was_solved(works)
+  (@chimneys_laid(works) > 0 or @marks_made(works) > 0) and not @was_solved(works)
 }
 
 // The unfinished yards that have no tile of their own, starting with the one that changed last.
@@ -105,39 +112,52 @@ pub fn Notebook.unfinished(self, today: time.Date?) -> List<Works> {
   })
 }
 
-pub fn Notebook.load(self, works: Works, take puzzle: Puzzle) -> Game {
+pub fn Notebook.load(self, works: Works, take puzzle: Puzzle) -> Draft {
   record = @record_for(works)
-  Game.resume(puzzle, record.falls, record.fixed)
+  Draft.resume(Game.resume(puzzle, record.falls, record.fixed), record.marks)
 }
 
-// Whatever the save holds, a yard that would open with a chimney laid is ticked or is unfinished.
+// Whatever the save holds, a yard that would open with a chimney laid or a mark is ticked or is
+// unfinished.
 pub proof fn no_plan_is_overlooked(notebook: Notebook, works: Works, puzzle: Puzzle) {
   require puzzle.yard.heights == works.heights()
-  claim every placed in notebook.load(works, puzzle).plan {
-    placed is none or notebook.was_solved(works) or notebook.is_unfinished(works)
-  }
+
+  spec draft = notebook.load(works, puzzle)
+  spec is_kept_in_sight = notebook.was_solved(works) or notebook.is_unfinished(works)
+  claim every placed in draft.game.plan { placed is none or is_kept_in_sight }
+  claim draft.marks.is_empty() or is_kept_in_sight
 }
 
-pub fn Notebook.save(edit self, works: Works, game: Game) {
-  claim @load(works, game.puzzle) == game and not @is_lost(works)
-  claim @was_solved(works) == ((old self).was_solved(works) or game.is_solved())
+pub fn Notebook.save(edit self, works: Works, draft: Draft) {
+  claim @load(works, draft.game.puzzle) == draft and not @is_lost(works)
+  claim @was_solved(works) == ((old self).was_solved(works) or draft.game.is_solved())
 
-  // No other yard's plan or tick is touched.
+  // No other yard's plan, marks or tick is touched.
   claim every code: Text {
     code == works.code() or @records.get(code) == (old @records).get(code)
   }
 
-  // The yard goes to the end just if its plan has changed, and the others keep their order.
+  // The yard goes to the end just if its plan or its marks have changed, and the others keep their
+  // order.
   spec codes = (old @records).keys()
-  claim if (old self).record_for(works).falls != game.falls() {
+  spec before = (old self).record_for(works)
+  claim if before.falls != draft.game.falls() or before.marks != draft.marks {
     @records.keys() == codes.filter(code => code != works.code()) + [works.code()]
   } else if codes.has(works.code()) {
     @records.keys() == codes
   }
 
+  game = draft.game
   was_solved = @was_solved(works) or game.is_solved()
-  record = Record { falls: game.falls(), fixed: game.fixed_falls(), was_solved, is_lost: false }
-  if record.falls == @record_for(works).falls {
+  record = Record {
+    falls: game.falls(),
+    fixed: game.fixed_falls(),
+    marks: draft.marks,
+    was_solved,
+    is_lost: false,
+  }
+
+  if record.falls == @record_for(works).falls and record.marks == @record_for(works).marks {
     @records[works.code()] = record
   } else {
     @put_last(works.code(), record)

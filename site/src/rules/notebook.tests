@@ -1,51 +1,72 @@
 import ./fall { all_falls }
+import ./grid
+import ./samples { cell, fall_of }
 
-type Step = lay(chimney: u8, choice: u16) | lift(chimney: u8) | take_hint | start_over
+type Step =
+  | lay(chimney: u8, choice: u16)
+  | lift(chimney: u8)
+  | strike(chimney: u8, choice: u16)
+  | note(square: u8)
+  | take_hint
+  | start_over
+
 type Steps = List<Step> where it.size <= 12
 
-fn take_step(edit game: Game, step: Step) {
-  yard = copy game.puzzle.yard
+fn take_step(edit draft: Draft, step: Step) {
+  game = copy draft.game
+  yard = game.puzzle.yard
   match step {
     :lay(chimney, choice) => {
       height = yard.heights[Int(chimney) % yard.heights.size]
       allowed = all_falls(yard.side, height).filter(fall => game.refusal(fall) is none)
-      if not allowed.is_empty() { game.place(allowed[Int(choice) % allowed.size]) }
+      if not allowed.is_empty() { draft.place(allowed[Int(choice) % allowed.size]) }
     }
-    :lift(chimney) => game.lift(Int(chimney) % yard.heights.size) catch :fixed { return }
+    :lift(chimney) => draft.lift(Int(chimney) % yard.heights.size) catch :fixed { return }
+    :strike(chimney, choice) => {
+      height = yard.heights[Int(chimney) % yard.heights.size]
+      allowed = all_falls(yard.side, height).filter(fall => draft.objection(fall) is none)
+      if not allowed.is_empty() {
+        expect draft.toggle_strike(allowed[Int(choice) % allowed.size])
+      }
+    }
+    :note(square) => _ = draft.turn_note(grid.all_cells(yard.side)[Int(square) % 8])
     :take_hint => {
       var lesson = game.hint() else return
       while not lesson.is_concluded() { lesson.go_on() }
-      expect game.fix(lesson)
+      expect draft.fix(lesson)
     }
-    :start_over => game = Game(game.puzzle)
+    :start_over => draft = Draft(Game(game.puzzle))
   }
 }
 
 // The proofs stop at the Notebook, so this takes it on through the text that the browser keeps.
 test "a game comes back from its saved text after any moves, beside another yard's" (steps: Steps) {
   (works, other) = (Works.numbered(2), Works.numbered(3))
-  var game = Game(works.puzzle()), other_game = Game(other.puzzle())
+  var draft = Draft(Game(works.puzzle())), other_draft = Draft(Game(other.puzzle()))
   var notebook = Notebook {}, was_solved = false
-  take_step(edit other_game, :take_hint)
-  notebook.save(other, other_game)
+  take_step(edit other_draft, :take_hint)
+  notebook.save(other, other_draft)
   for step in steps {
-    take_step(edit game, step)
-    was_solved = was_solved or game.is_solved()
-    notebook.save(works, game)
+    take_step(edit draft, step)
+    was_solved = was_solved or draft.game.is_solved()
+    notebook.save(works, draft)
     notebook = json.decode<Notebook>(json.encode(notebook))
-    expect notebook.load(works, game.puzzle) == game and notebook.was_solved(works) == was_solved
+    expect notebook.load(works, draft.game.puzzle) == draft
+      and notebook.was_solved(works) == was_solved
   }
 
-  expect notebook.load(other, other_game.puzzle) == other_game and not notebook.was_solved(other)
+  expect notebook.load(other, other_draft.game.puzzle) == other_draft
+    and not notebook.was_solved(other)
 }
 
-// Three yards, of which the first is solved.
+// Three yards with marks, of which the first is solved.
 fn three_yards() -> Notebook {
   var notebook = Notebook {}
   for works in [Works.numbered(1), :fresh(:small, 3), :numbered(2)] {
-    var game = Game(works.puzzle())
-    for _ in 0..2 { take_step(edit game, :take_hint) }
-    notebook.save(works, game)
+    var draft = Draft(Game(works.puzzle()))
+    for _ in 0..2 { take_step(edit draft, :take_hint) }
+    for step in [Step.strike(0, 0), :note(1)] { take_step(edit draft, step) }
+    notebook.save(works, draft)
   }
 
   notebook
@@ -100,4 +121,46 @@ test "a save that's cut short keeps the records before the cut" {
 
 test "a text with no records in it isn't a save" {
   expect from_text(each("[oops", "7", "[]", `{"records": 7}`)) is none
+}
+
+test "a yard with only marks is unfinished, and each change of a mark puts it first" {
+  (one, other) = (Works.fresh(:small, 3), Works.fresh(:small, 4))
+  var notebook = Notebook {}
+  var draft = Draft(Game(one.puzzle()))
+  var other_draft = Draft(Game(other.puzzle()))
+  take_step(edit other_draft, :strike(0, 0))
+
+  // The second step leaves as many marks as there were.
+  for _ in 0..2 {
+    take_step(edit draft, :note(1))
+    notebook.save(one, draft)
+    expect notebook.unfinished(none).first() == some(one) and notebook.marks_made(one) == 1
+    notebook.save(other, other_draft)
+  }
+
+  expect notebook.unfinished(none) == [one, other]
+  notebook.save(one, Draft(draft.game))
+  expect notebook.unfinished(none) == [other]
+}
+
+test "a saved mark that the pencil couldn't have made is left out" {
+  sound: List<Mark> = [:note(cell("B2"), :empty), :strike(fall_of(4, "A1", :east))]
+  unsound = each(
+    Mark.note(cell("B2"), :no_base),
+    Mark.note(cell("D2"), :empty),
+    Mark.note(cell("B3"), :empty),
+    Mark.note(cell("F1"), :empty),
+    Mark.strike(fall_of(4, "A1", :east)),
+    Mark.strike(fall_of(4, "A1", :north)),
+    Mark.strike(fall_of(9, "A1", :east)),
+  )
+  var notebook = Notebook {}
+  notebook.records["1"] = Record { marks: sound + [unsound] }
+  expect notebook.load(:numbered(1), Works.numbered(1).puzzle()).marks == sound
+}
+
+test "damage that looks like a yard's code doesn't wipe out its marks" {
+  marked = Record { marks: [:note(cell("B2"), :empty)] }
+  save = `{"records": {"2": {"falls": {"1": {}, "1": ` + json.encode(marked) + "}}"
+  expect from_text(save)?.records.get("1") == some(marked)
 }

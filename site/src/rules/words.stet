@@ -18,6 +18,12 @@ pub fn names(falls: [Fall]) -> Text {
 
 pub fn tally(count: Int, chimneys: Int) -> Text { "{count} of {chimneys} chimneys laid" }
 
+// How far a yard has got, for its tile.
+pub fn progress(count: Int, chimneys: Int, marks: Int) -> Text {
+  if marks == 0 { return tally(count, chimneys) }
+  "{tally(count, chimneys)}, {marks.with_noun("pencil mark", "pencil marks")}"
+}
+
 pub fn refused(height: Int, reason: Refusal) -> Text {
   match reason {
     :unlisted => "No chimney here is {height.with_noun("square", "squares")} tall."

@@ -8,6 +8,12 @@ test refused {
   5, :fixed                            => "A hint has fixed the 5, so it stays where it is."
 }
 
+test progress {
+  1, 6, 0 => "1 of 6 chimneys laid"
+  1, 6, 1 => "1 of 6 chimneys laid, 1 pencil mark"
+  0, 6, 2 => "0 of 6 chimneys laid, 2 pencil marks"
+}
+
 // What's read out on a square of the sample yard, once it's solved.
 fn read_out(name: Str) -> Text {
   square(Game.resume(crossing_puzzle(), crossing_answer(), []), cell(name))

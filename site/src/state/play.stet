@@ -1,5 +1,6 @@
 // The yard that's open, and what the player has done in it.
 import extra/undo { History }
+import ../rules/draft { Draft }
 import ../rules/game { Game, Refusal }
 import ../rules/gesture { Aim }
 import ../rules/lesson { Lesson }
@@ -8,27 +9,28 @@ import ../rules/works { Works }
 import ./saves
 
 pub var works = Works.numbered(1)
-pub var game = Game(Works.numbered(1).puzzle())
+pub var draft = Draft(Game(Works.numbered(1).puzzle()))
 pub var message: Text = words.invitation
 
-var history = History<Game>.new()
+var history = History<Draft>.new()
 
+pub live game = @draft.game
 pub live yard = @game.puzzle.yard
 pub live can_undo = @history.can_undo()
 pub live can_redo = @history.can_redo()
 
-pub fn open(chosen: Works, take resumed: Game) {
-  (@works, @game) = (chosen, resumed)
+pub fn open(chosen: Works, take resumed: Draft) {
+  (@works, @draft) = (chosen, resumed)
   @history.clear()
   @message = words.invitation
 }
 
 pub fn tell(text: Str) { @message = text }
 
-// Every change to the plan ends here.
+// Every change to the plan or the marks ends here.
 fn moved(news: Str) {
   @message = news
-  saves.save(@works, @game)
+  saves.save(@works, @draft)
 }
 
 pub fn refusal_of(aim: Aim) -> Refusal? {
@@ -43,14 +45,14 @@ pub fn lay(aim: Aim) -> ignorable Bool {
   }
 
   fall = aim.fall() else return false
-  @history.change(edit @game, it => it.place(fall))
+  @history.change(edit @draft, it => it.place(fall))
   moved(words.laid(@game, fall))
   true
 }
 
 pub fn lift(chimney: Int) {
   height = @yard.heights[chimney]
-  @history.change(edit @game, it => it.lift(chimney)) catch reason {
+  @history.change(edit @draft, it => it.lift(chimney)) catch reason {
     @message = words.refused(height, reason)
     return
   }
@@ -59,21 +61,21 @@ pub fn lift(chimney: Int) {
 }
 
 pub fn fix(lesson: Lesson) {
-  before = copy @game
-  if not @game.fix(lesson) { return }
+  before = copy @draft
+  if not @draft.fix(lesson) { return }
   @history.record(before)
-  moved(words.fixed(lesson.deduction.fall, before, @game))
+  moved(words.fixed(lesson.deduction.fall, before.game, @game))
 }
 
 pub fn undo() {
-  if @history.undo(edit @game) { moved("That’s undone.") }
+  if @history.undo(edit @draft) { moved("That’s undone.") }
 }
 
 pub fn redo() {
-  if @history.redo(edit @game) { moved("That’s done again.") }
+  if @history.redo(edit @draft) { moved("That’s done again.") }
 }
 
 pub fn clear() {
-  @history.change(edit @game, it => it = Game(it.puzzle))
+  @history.change(edit @draft, it => it = Draft(Game(it.game.puzzle)))
   moved("The map is clear. Undo brings your plan back.")
 }

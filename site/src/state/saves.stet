@@ -1,8 +1,8 @@
-// What the browser remembers: the plan for each yard, which yard was open last, and whether
-// the sound is off.
+// What the browser remembers: the plan and the marks for each yard, which yard was open last, and
+// whether the sound is off.
 import json
 import storage
-import ../rules/game { Game }
+import ../rules/draft { Draft }
 import ../rules/notebook { Notebook, from_text }
 import ../rules/puzzle { Puzzle }
 import ../rules/works { Works }
@@ -23,11 +23,11 @@ pub fn toggle_sound() { @muting.set(not @is_muted) }
 
 pub fn was_solved(works: Works) -> Bool { @latest.was_solved(works) }
 
-pub fn load(works: Works, take puzzle: Puzzle) -> Game { @latest.load(works, puzzle) }
+pub fn load(works: Works, take puzzle: Puzzle) -> Draft { @latest.load(works, puzzle) }
 
-pub fn save(works: Works, game: Game) {
+pub fn save(works: Works, draft: Draft) {
   keep_damage_aside()
-  @notebook.change(it => it.save(works, game))
+  @notebook.change(it => it.save(works, draft))
 }
 
 // The slot does this by itself only if none of the text can be read.

@@ -2,6 +2,8 @@ import json
 import random
 import test_tabs { BrowserTab, css, open_blank_tab, open_tab, wait }
 import ../page { Desk, first_yard, open_in, solved_first_yard }
+import ../rules/draft { Draft }
+import ../rules/game { Game }
 import ../rules/notebook { Notebook }
 import ../rules/works { Works }
 
@@ -155,7 +157,7 @@ fn solve_unheard(desk: Desk, solved: Works) {
   var saved = json.decode<Notebook>(saved_text(desk.tab))
   var game = Game(solved.puzzle())
   for fall in copy game.puzzle.answer { game.place(fall) }
-  saved.save(solved, game)
+  saved.save(solved, Draft(game))
   desk.tab.store(:local, "chimneys.notebook", json.encode(saved), is_heard: false)
 }
 

@@ -1,6 +1,6 @@
 // Opens the yard that the address names.
 import router
-import ../rules/game { Game }
+import ../rules/draft { Draft }
 import ../rules/works { LevelNumber, Scale, Works, from_code }
 import ./hand
 import ./play
@@ -35,10 +35,10 @@ task follow_address {
   if named is none { router.replace("?yard={works.code()}") }
 }
 
-fn open(works: Works, take game: Game) {
+fn open(works: Works, take draft: Draft) {
   hand.reset()
   tutor.close()
-  play.open(works, game)
+  play.open(works, draft)
   @has_opened = true
 }
 
@@ -50,7 +50,7 @@ task catch_up {
 
   if not @has_opened { return }
   saved = saves.load(play.works, play.game.puzzle)
-  if saved != play.game { open(play.works, saved) }
+  if saved != play.draft { open(play.works, saved) }
 }
 
 pub fn go_to(works: Works) { router.push("?yard={works.code()}") }

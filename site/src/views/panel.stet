@@ -35,7 +35,7 @@ pub view Panel() {
     >
       <Icon name={icons.redo_2}/>
     </button>
-    <button disabled={play.game.falls().is_empty()} on.click={run(:clear)}>"Start over"</button>
+    <button disabled={play.draft.is_blank()} on.click={run(:clear)}>"Start over"</button>
     <button id="hint" class="primary" on.click={run(:hint)}>
       <Icon name={icons.lightbulb}/>"Hint"
     </button>

@@ -87,7 +87,11 @@ view Tile(works: Works, on.choose) {
 
 fn progress(works: Works) -> Text? {
   if not saves.latest.is_unfinished(works) { return none }
-  words.tally(saves.latest.chimneys_laid(works), works.heights().size)
+  words.progress(
+    saves.latest.chimneys_laid(works),
+    works.heights().size,
+    saves.latest.marks_made(works),
+  )
 }
 
 fn label(works: Works, name: Str) -> Text {
