@@ -5,6 +5,7 @@
 :root {
   --font-heading: "Iowan Old Style", "Palatino Linotype", Palatino, Georgia, "Liberation Serif", serif;
   --paper: light-dark(#f7f0e3, #201b18);
+  --pencil: #f2c230;
   --panel: light-dark(#fffaf0, #2b2521);
 }
 
@@ -55,6 +56,7 @@ aside p { margin: 0 }
 
 .tools { display: flex; gap: 0.5rem }
 .tools .primary { flex: 1 }
+.tools .pencil[aria-pressed="true"] { border-color: #39414d; background: var(--pencil); color: #33261f }
 
 .stage:has(:focus-visible) { outline: 3px solid var(--ring); outline-offset: 2px }
 
@@ -69,6 +71,29 @@ aside p { margin: 0 }
     linear-gradient(#7fa8c6, #e9dcc3 62%, #eecfa4);
   box-shadow: 0 10px 30px -12px rgb(51 38 31 / 0.55);
 }
+
+.stage.pencilling { box-shadow: 0 0 0 4px var(--pencil) }
+
+/* It lies on the grass below the last row. */
+.pencil-tag {
+  position: absolute;
+  inset: auto 0 0;
+  display: flex;
+  align-items: center;
+  gap: 0.3em;
+  width: fit-content;
+  margin: 0 auto;
+  padding-inline: 0.9em;
+  border-radius: 0.6em 0.6em 0 0;
+  background: var(--pencil);
+  color: #33261f;
+  font-size: clamp(0.65rem, 2.2vmin, 1rem);
+  font-weight: 700;
+  line-height: 1.35;
+  pointer-events: none;
+}
+
+.pencil-tag svg { width: 1em; height: 1em }
 
 .curtain {
   position: absolute;

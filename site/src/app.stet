@@ -3,6 +3,7 @@ import widgets/shortcuts
 import widgets/tooltips
 import ./rules/game { Game }
 import ./state/commands { commands, run }
+import ./state/pencil
 import ./state/play
 import ./state/saves
 import ./state/show
@@ -31,7 +32,10 @@ view Page() {
     on.pointerup={Speaker.wake()}
     on.keydown={
       Speaker.wake()
-      if @listener.press(event, commands) is some(order) { run(order) }
+      order = @listener.press(event, commands) else return
+
+      // Holding P down would flick the pencil on and off.
+      if not (order == :pencil and event.repeat) { run(order) }
     }
   >
     <header>
@@ -51,8 +55,12 @@ view Page() {
     </header>
     <main>
       <div class="easel">
-        <div class="stage">
+        is_pencilling = pencil.is_on and tutor.lesson is none and not show.is_on
+        <div class="stage" class.pencilling={is_pencilling}>
           <Board/>
+          if is_pencilling {
+            <p class="pencil-tag"><Icon name={icons.pencil}/>"Pencil on"</p>
+          }
           if visit.is_surveying { <p class="curtain" role="status">"Surveying the yard…"</p> }
         </div>
       </div>

@@ -1,5 +1,5 @@
 // How the page tests find squares on the canvas, and read what's drawn there.
-import test_tabs { BrowserTab, css, open_tab, wait }
+import test_tabs { BrowserTab, css, open_blank_tab, open_tab, wait }
 import ./picture/colors { Color }
 import ./rules/fall { Height }
 import ./rules/grid { Side }
@@ -124,4 +124,29 @@ pub fn Desk.framed(self, color: Color, radius: F64) -> List<Text> {
   grid.all_cells(Side.of(@side) else panic("no map is that size"))
     .map(square => square.name())
     .filter(name => [-radius, radius].all(east => @color(name, east: east, south: 0.2) == color))
+}
+
+// How many open placements the rack gives each chimney.
+pub fn Desk.counts(self) -> Text { @tab.texts(css(".rack .count")).join(" ") }
+
+pub fn pencil_in(code: Str) -> Desk {
+  desk = open_in(open_blank_tab(), code)
+  desk.tab.click("Pencil")
+  desk
+}
+
+// The note that's drawn in the middle of a square, or in its corner, as told by its shape.
+pub fn Desk.note(self, name: Str, in_corner: Bool = false) -> Text {
+  (nudge, size) = if in_corner { (0.3, 0.125) } else { (0.0, 0.18) }
+  is_drawn = [(0.0, 0.0), (0.0, 0.78), (0.8, 0.0)].map(((east, south)) => {
+    @color(name, east: nudge + east * size, south: nudge + south * size) == colors.graphite
+  })
+
+  match (is_drawn[0], is_drawn[1], is_drawn[2]) {
+    (true, true, true) => "no base"
+    (false, true, false) => "no rubble"
+    (true, false, false) => "empty"
+    (false, false, false) => "none"
+    else => "a blot"
+  }
 }

@@ -16,6 +16,7 @@ pub fn Color.lit(self, light: F64) -> Color {
 fn scaled(channel: Int, light: F64) -> Int { (F64(channel) * light).to_int_clamped(0, 255) }
 
 pub const ink = rgb(0x33261f)
+pub const graphite = rgb(0x39414d)
 pub const paper = rgb(0xfffaf0)
 pub const clay = rgb(0xe8d3ab)
 pub const grass = rgb(0x5f7847)

@@ -3,12 +3,14 @@ import browser
 import ../rules/fall { Fall }
 import ../rules/gesture { Aim }
 import ../rules/grid { Cell }
+import ../rules/marks { Mark }
 import ../rules/yard { Plan, Yard, rubble_on }
 import ./arrows
 import ./brush { Brush }
 import ./chalk
 import ./colors { paint_for }
 import ./markers { draw_marker }
+import ./notes { draw_note }
 import ./scenery
 import ./space { Point, center_of, map_camera }
 
@@ -29,6 +31,8 @@ pub data MapPicture {
   singled_out: Fall? = none,
   // A fall that isn't in the plan, but whose rubble is counted for the sake of argument.
   supposed: Fall? = none,
+  // Of these, only the notes are drawn.
+  marks: List<Mark> = [],
 }
 
 pub fn MapPicture.draw(self, pen: CanvasRenderingContext2D) {
@@ -38,6 +42,7 @@ pub fn MapPicture.draw(self, pen: CanvasRenderingContext2D) {
   for solid in sheds { solid.draw(brush) }
   brush.on_ground(() => @draw_plan(brush))
   @draw_markers(brush)
+  @draw_notes(brush)
   brush.on_ground(() => @draw_pointers(brush))
 }
 
@@ -75,6 +80,21 @@ fn MapPicture.draw_markers(self, brush: Brush) {
     brush.facing(center_of(measure.cell).plus(Point { x: nudge, y: nudge }), size, () => {
       draw_marker(brush, measure.total, @rubble_on(measure.cell))
     })
+  }
+}
+
+fn MapPicture.draw_notes(self, brush: Brush) {
+  for mark in @marks {
+    :note(cell, note) = mark else continue
+
+    // A note shrinks into the corner too, where it's clear of a base's number and of the bricks.
+    is_covered = @falls().any(fall => fall.touches(cell))
+    (nudge, size) = if is_covered { (0.3, 0.125) } else { (0.0, 0.18) }
+    brush.facing(
+      center_of(cell).plus(Point { x: nudge, y: nudge }),
+      size,
+      () => draw_note(brush, note),
+    )
   }
 }
 

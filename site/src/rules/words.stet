@@ -1,10 +1,15 @@
 // What the page says about falls and plans. A chimney is named by its height, as in "the 5".
+import ./draft { Draft }
 import ./fall { Fall }
 import ./game { Game, Refusal }
 import ./grid { Cell }
+import ./marks { Note, note_on }
 import ./yard { rubble_on }
 
 pub const invitation = "Drag from where a chimney stood to where its tip landed."
+
+pub const pencil_invitation =
+  "The pencil is on. Choose a chimney or a marker to study, or a square to note."
 
 pub fn course(fall: Fall) -> Text { "{fall.heading.name} from {fall.base.name()}" }
 
@@ -47,6 +52,11 @@ pub fn fixed(fall: Fall, before: Game, after: Game) -> Text {
   if lifted.is_empty() { news } else { "{news} That took {names(lifted)} off the map." }
 }
 
+pub fn noted(cell: Cell, written: Note?) -> Text {
+  note = written else return "{cell.name()} has no note now."
+  "{cell.name()} is noted “{note.label}”."
+}
+
 // A marker that's short is no trouble until there's no chimney left to add to it.
 fn trouble(game: Game) -> Text? {
   measures = game.puzzle.yard.measures
@@ -60,7 +70,8 @@ fn trouble(game: Game) -> Text? {
 }
 
 // What's on a square, for someone who can't see the map.
-pub fn square(game: Game, cell: Cell) -> Text {
+pub fn square(draft: Draft, cell: Cell) -> Text {
+  game = draft.game
   if game.puzzle.yard.sheds.has(cell) { return "{cell.name()}: shed" }
   var facts = List<Text>()
   if game.puzzle.yard.measures.first_where(it => it.cell == cell) is some(measure) {
@@ -73,5 +84,6 @@ pub fn square(game: Game, cell: Cell) -> Text {
     facts.push("{rubble_on(game.plan, cell).with_noun("load", "loads")} laid")
   }
 
+  if note_on(draft.marks, cell) is some(note) { facts.push("noted “{note.label}”") }
   "{cell.name()}: {facts.join(", ")}"
 }

@@ -16,7 +16,7 @@ test progress {
 
 // What's read out on a square of the sample yard, once it's solved.
 fn read_out(name: Str) -> Text {
-  square(Game.resume(crossing_puzzle(), crossing_answer(), []), cell(name))
+  square(Draft(Game.resume(crossing_puzzle(), crossing_answer(), [])), cell(name))
 }
 
 test read_out {

@@ -1,16 +1,19 @@
 // What the buttons and the keyboard's shortcuts do.
 import widgets/shortcuts { Command }
 import ./hand
+import ./pencil
 import ./play
+import ./show
 import ./tutor
 import ./visit
 
-pub type Order = undo | redo | clear | hint | cancel
+pub type Order = undo | redo | clear | hint | pencil | cancel
 
 pub const commands: List<Command<Order>> = [
   Command { id: :undo, label: "Undo", keys: "mod+z" },
   Command { id: :redo, label: "Redo", keys: "mod+shift+z" },
   Command { id: :hint, label: "Hint", keys: "h" },
+  Command { id: :pencil, label: "Pencil", keys: "p" },
   Command { id: :cancel, label: "Cancel", keys: "escape" },
 ]
 
@@ -23,6 +26,7 @@ pub fn run(order: Order) {
     :redo => play.redo()
     :clear => play.clear()
     :hint => tutor.open()
+    :pencil => if not show.is_on { pencil.toggle() }
     :cancel => return
   }
 }

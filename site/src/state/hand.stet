@@ -2,7 +2,7 @@
 // or made by choosing one and then the other.
 import ../rules/gesture { Aim, aim_at, are_in_line }
 import ../rules/grid { Cell, Heading }
-import ../rules/words
+import ./pencil
 import ./play
 
 data Press { pointer: Int, from: Cell, is_drag: Bool = false }
@@ -55,7 +55,11 @@ pub fn release(pointer: Int) {
   if is_another(pointer) { return }
   dragged = @aim
   held = @press.take() else return
-  if not held.is_drag { choose(held.from) } else if dragged is some(line) { play.lay(line) }
+  if not held.is_drag {
+    choose(held.from)
+  } else if dragged is some(line) and not pencil.is_on {
+    play.lay(line)
+  }
 }
 
 pub fn leave() {
@@ -74,11 +78,12 @@ pub fn nudge(heading: Heading) {
 }
 
 pub fn drop() {
-  if @anchor is not none { play.tell(words.invitation) }
+  if @anchor is not none { play.tell(pencil.invitation) }
   let_go()
 }
 
 pub fn choose(cell: Cell) {
+  if pencil.is_on { return pencil.choose_square(cell) }
   if @anchor is some(base) and are_in_line(base, cell) {
     line = aim_at(base, cell) else return drop()
 

@@ -3,7 +3,9 @@ import extra/undo { History }
 import ../rules/draft { Draft }
 import ../rules/game { Game, Refusal }
 import ../rules/gesture { Aim }
+import ../rules/grid { Cell }
 import ../rules/lesson { Lesson }
+import ../rules/marks { note_on }
 import ../rules/words
 import ../rules/works { Works }
 import ./saves
@@ -22,7 +24,6 @@ pub live can_redo = @history.can_redo()
 pub fn open(chosen: Works, take resumed: Draft) {
   (@works, @draft) = (chosen, resumed)
   @history.clear()
-  @message = words.invitation
 }
 
 pub fn tell(text: Str) { @message = text }
@@ -65,6 +66,13 @@ pub fn fix(lesson: Lesson) {
   if not @draft.fix(lesson) { return }
   @history.record(before)
   moved(words.fixed(lesson.deduction.fall, before.game, @game))
+}
+
+pub fn turn_note(cell: Cell) {
+  before = copy @draft
+  if not @draft.turn_note(cell) { return tell("A shed or a marker takes no note.") }
+  @history.record(before)
+  moved(words.noted(cell, note_on(@draft.marks, cell)))
 }
 
 pub fn undo() {

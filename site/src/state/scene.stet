@@ -8,6 +8,7 @@ import ../rules/grid { Cell }
 import ../rules/lesson { Lesson }
 import ../rules/reasons
 import ./hand
+import ./pencil
 import ./play
 import ./show
 import ./tutor
@@ -49,8 +50,10 @@ fn plan_picture() -> MapPicture {
     anchor: hand.anchor,
     targets: targets_for(hand.anchor),
     cursor: hand.cursor,
+    marks: play.draft.marks,
   }
 
+  if pencil.is_on { return map }
   aim = hand.aim else return map
   if play.refusal_of(aim) is some(reason) {
     map.wrong = aim

@@ -3,6 +3,7 @@ import router
 import ../rules/draft { Draft }
 import ../rules/works { LevelNumber, Scale, Works, from_code }
 import ./hand
+import ./pencil
 import ./play
 import ./saves
 import ./tutor
@@ -27,6 +28,7 @@ task follow_address {
   // Making up a yard holds the page still, so it first gets a frame in which to say so.
   @is_surveying = works is not :numbered(_)
   if @is_surveying { await sleep(50ms) }
+  pencil.put_away()
   open(works, saves.load(works, works.puzzle()))
   @is_surveying = false
   saves.note_opened(works)
@@ -39,6 +41,7 @@ fn open(works: Works, take draft: Draft) {
   hand.reset()
   tutor.close()
   play.open(works, draft)
+  play.tell(pencil.invitation)
   @has_opened = true
 }
 

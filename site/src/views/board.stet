@@ -60,7 +60,7 @@ pub view Board() {
     on.pointerleave={hand.leave()}
   ></canvas>
   <p id="square" class="sr-only" aria-live="polite">
-    if hand.cursor is some(cell) { {words.square(play.game, cell)} }
+    if hand.cursor is some(cell) { {words.square(play.draft, cell)} }
   </p>
 }
 

@@ -2,8 +2,10 @@
 import icons { Icon }
 import ../rules/words
 import ../state/commands { run }
+import ../state/pencil
 import ../state/play
 import ./help { Rules }
+import ./legend { Legend }
 import ./rack { Rack }
 
 pub view Panel() {
@@ -36,9 +38,13 @@ pub view Panel() {
       <Icon name={icons.redo_2}/>
     </button>
     <button disabled={play.draft.is_blank()} on.click={run(:clear)}>"Start over"</button>
+    <button class="pencil" aria-pressed={pencil.is_on} on.click={run(:pencil)}>
+      <Icon name={icons.pencil}/>"Pencil"
+    </button>
     <button id="hint" class="primary" on.click={run(:hint)}>
       <Icon name={icons.lightbulb}/>"Hint"
     </button>
   </div>
+  if pencil.is_on or play.draft.marks.any(mark => mark is :note(_, _)) { <Legend/> }
   <Rules/>
 }

@@ -26,6 +26,7 @@ button {
 
 /* A shaft has a band for each square of its height. */
 .shaft {
+  grid-area: 1 / 1;
   width: 1.5rem;
   height: calc(var(--height) * var(--storey));
   background:
@@ -37,6 +38,23 @@ button {
 }
 
 .down .shaft { opacity: 0.16 }
+
+.count {
+  z-index: 0;
+  grid-area: 1 / 1;
+  min-width: 1.7rem;
+  margin-bottom: 0.2rem;
+  border: 1px solid #39414d;
+  border-radius: 1rem;
+  background: #fffaf0;
+  color: #39414d;
+  font-size: 0.85rem;
+  font-weight: 700;
+  line-height: 1.2rem;
+  text-align: center;
+}
+
+.count.zero { border-color: white; border-radius: 3px; background: #c62828; color: white; outline: 2px solid #c62828 }
 
 b {
   width: 2rem;

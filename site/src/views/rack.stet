@@ -5,6 +5,7 @@ import ../rules/fall { Fall, Height }
 import ../rules/grid { Heading }
 import ../rules/words
 import ../state/hand
+import ../state/pencil
 import ../state/play
 
 table arrow(heading: Heading) -> Str {
@@ -20,16 +21,24 @@ pub view Rack() {
       placed = play.game.plan[chimney]
       is_fixed = play.game.is_fixed[chimney]
       paint = paint_for(height)
+      count = pencil.counts?.get(chimney)
       <li>
         <button
           class="plain"
           class.down={placed is not none}
           style.--height={height}
           style.--paint="rgb({paint.red} {paint.green} {paint.blue})"
-          aria-label={label(height, placed, is_fixed)}
+          aria-label={
+            if count is some(open) {
+              pencil_label(height, placed, open)
+            } else {
+              label(height, placed, is_fixed)
+            }
+          }
           on.click={pick(chimney)}
         >
           <span class="shaft"></span>
+          if count is some(open) { <span class="count" class.zero={open == 0}>"{open}"</span> }
           <b>"{height}"</b>
           <small>
             if is_fixed { <Icon name={icons.lock}/> }
@@ -50,8 +59,14 @@ fn label(height: Height, placed: Fall?, is_fixed: Bool) -> Text {
   }
 }
 
+fn pencil_label(height: Height, placed: Fall?, open: Int) -> Text {
+  place = if placed is some(fall) { ", which lies {words.course(fall)}" } else { "" }
+  "The {height}{place}, {open.with_noun("open placement", "open placements")}"
+}
+
 fn pick(chimney: Int) {
   hand.let_go()
+  if pencil.is_on { return }
   if play.game.plan[chimney] is not none { return play.lift(chimney) }
   height = play.yard.heights[chimney]
   play.tell("To lay the {height}, drag from its base to a square {height} away.")

@@ -1,0 +1,99 @@
+import test_tabs { css, wait }
+import ../page { board, first_yard, open_in, pencil_in, solved_first_yard }
+
+with test_tabs
+
+test "the button and P turn the pencil on and off, which shows, and it starts off in each yard" {
+  desk = first_yard()
+  expect desk.counts() == "" and not desk.tab.is_visible("Pencil on")
+  desk.tab.click("Pencil")
+  expect desk.counts() == "12 5" and desk.tab.is_visible("Pencil on")
+  expect desk.tab.attribute("Pencil", "aria-pressed") == some("true")
+  desk.press("p")
+  expect desk.counts() == "" and desk.tab.attribute("Pencil", "aria-pressed") == some("false")
+  desk.press("p")
+  desk.tab.click("Yards")
+  desk.tab.click("12. Seven Sisters")
+  expect desk.counts() == "" and desk.message() == words.invitation
+  desk.tab.key_down("p")
+  desk.tab.key_repeat("p")
+  desk.tab.key_up("p")
+  expect desk.counts() == "94 64 44 33 21 15 8"
+}
+
+test "P does nothing in the finale" {
+  desk = solved_first_yard()
+  desk.press("p")
+  desk.tab.click("Start over")
+  expect desk.rack() == ["3", "4"]
+}
+
+test "with the pencil on, neither the map nor the rack lays or lifts a chimney" {
+  desk = first_yard()
+  desk.drag("E4", "A4")
+  desk.click("B2")
+  desk.press("p")
+  desk.click("B5")
+  desk.click("E4")
+  desk.drag("B2", "B5")
+  desk.tab.click(css(".rack .down"))
+  for name in ["E4", "B2", "B5"] { desk.click(name) }
+  desk.press("p")
+  expect desk.rack() == ["3", "4E4←"]
+}
+
+test "a square's note goes round, and the counts, the map and a screen reader follow it" {
+  desk = pencil_in("1")
+  for (note, counts) in [("no base", "11 5"), ("no rubble", "10 3"), ("empty", "9 3")] {
+    desk.click("B2")
+    expect desk.note("B2") == note and desk.counts() == counts
+    expect desk.tab.texts(css("#square")) == ["B2: 0 loads laid, noted “{note}”"]
+  }
+
+  desk.click("B2")
+  expect desk.note("B2") == "none" and desk.counts() == "12 5"
+  desk.click("D2")
+  expect desk.message() == "A shed or a marker takes no note."
+    and desk.tab.is_disabled("Start over")
+  desk.tab.click("Undo")
+  expect desk.note("B2") == "empty"
+  desk.tab.click("Redo")
+  expect desk.note("B2") == "none"
+}
+
+test "a count of zero stands out" {
+  desk = pencil_in("1")
+  for name in "B1 B1 B1 E4 E4".words() { desk.click(name) }
+  expect desk.counts().ends_with(" 1") and desk.tab.count(css(".zero")) == 0
+  desk.click("E4")
+  expect desk.tab.texts(css(".zero")) == ["0"] and desk.tab.is_visible("The 4, 0 open placements")
+}
+
+test "notes and their legend show with the pencil off and under a fall, but not in a hint or the finale" {
+  desk = pencil_in("1")
+  desk.tab.set_reduced_motion(true)
+  for name in "C1 D4 D4 E4 E4 E4".words() { desk.click(name) }
+  desk.press("p")
+  expect desk.tab.texts(css(".legend b")) == ["no base", "no rubble", "empty"]
+  desk.drag("E4", "A4")
+  expect desk.note("D4", in_corner: true) == "no rubble" and desk.bricks("D4") == 3
+  expect desk.note("E4", in_corner: true) == "empty" and desk.note("C1") == "no base"
+  desk.tab.click("Hint")
+  expect desk.note("C1") == "none" and desk.note("D4", in_corner: true) == "none"
+  desk.press("escape")
+  desk.drag("B2", "B5")
+  expect desk.tab.is_visible("Next yard") and desk.note("C1") == "none"
+}
+
+test "another tab's marks arrive without putting this tab's pencil down" {
+  (first, second) = (pencil_in("1"), pencil_in("1"))
+  first.click("B2")
+  wait(100ms)
+  second.click("C1")
+  wait(100ms)
+  for desk in [first, second] {
+    expect desk.note("B2") == "no base" and desk.note("C1") == "no base" and desk.counts() == "10 5"
+  }
+
+  expect first.message() == words.pencil_invitation
+}
