@@ -2,7 +2,7 @@
 import test_tabs { BrowserTab, css, open_blank_tab, open_tab, wait }
 import ./picture/colors { Color }
 import ./rules/fall { Height }
-import ./rules/grid { Side }
+import ./rules/grid { Heading, Side }
 import ./rules/samples { cell }
 import ./rules/works { from_code }
 
@@ -149,4 +149,32 @@ pub fn Desk.note(self, name: Str, in_corner: Bool = false) -> Text {
     (false, false, false) => "none"
     else => "a blot"
   }
+}
+
+// The placements whose arrows have this color in the middle, which for a crossed one is red.
+pub fn Desk.arrows(self, color: Color) -> List<Text> {
+  grid.all_cells(Side.of(@side) else panic("no map is that size")).flat_map(square => {
+    Heading.all
+      .filter(
+        way => @color(square.name(), east: 0.35 * F64(way.across), south: 0.35 * F64(way.down))
+          == color
+      )
+      .map(way => "{way.name} from {square.name()}")
+  })
+}
+
+pub fn chimney(height: Height) -> Text { css(".rack button[aria-label^='The {height},']") }
+
+pub fn Desk.finding(self) -> Text { @tab.texts(css(".study span")).join("") }
+
+// Steps through the placements of whatever is being studied, and gives their names.
+pub fn Desk.step_through(self) -> List<Text> {
+  var names = List<Text>()
+  while @tab.is_enabled("Next placement") {
+    @tab.click("Next placement")
+    if names.has(@finding()) { break }
+    names.push(@finding())
+  }
+
+  names
 }

@@ -1,4 +1,6 @@
-// A hint draws each placement as an arrowhead, at the edge of its base that it would fall over.
+// A hint or the pencil draws each placement as an arrowhead, at the edge of its base that it would
+// fall over.
+import browser
 import ../rules/fall { Fall }
 import ../rules/gesture { aim_of }
 import ./brush { Brush }
@@ -18,6 +20,18 @@ pub fn draw_arrow(brush: Brush, fall: Fall, color: Color, size: F64 = 1.0, opaci
   ])
   brush.stroke(colors.paper, 0.04 * size, opacity: opacity)
   brush.fill(color, opacity: opacity)
+}
+
+// The cross is larger than the arrow, so that it can be seen on a phone.
+pub fn draw_crossed_arrow(brush: Brush, fall: Fall) {
+  draw_arrow(brush, fall, colors.ink, opacity: 0.45)
+  aim = aim_of(fall)
+  brush.pen.begin_path()
+  for aside in [-0.15, 0.15] {
+    brush.outline([along(aim, 0.22, aside: aside), along(aim, 0.48, aside: -aside)])
+  }
+
+  brush.stroke(colors.bad, 0.055)
 }
 
 // The position of the fall whose arrow is nearest to a point, if any is within reach.

@@ -38,6 +38,14 @@ pub fn draw_dashes(brush: Brush, aim: Aim, color: Color) {
   brush.pen.set_line_dash([0.0; 0])
 }
 
+// A fall that's only being thought about, so it has no solid base and no bricks.
+pub fn draw_sketch(brush: Brush, fall: Fall) {
+  draw_dashes(brush, aim_of(fall), paint_for(fall.height))
+  brush.square(center_of(fall.base), 0.84)
+  brush.fill(paint_for(fall.height), opacity: 0.34)
+  brush.stroke(paint_for(fall.height), 0.05)
+}
+
 pub fn draw_base(brush: Brush, cell: Cell, color: Color, label: Str) {
   middle = center_of(cell)
   brush.square(middle.plus(Point { y: 0.04 }), 0.8)

@@ -17,6 +17,7 @@ fn scaled(channel: Int, light: F64) -> Int { (F64(channel) * light).to_int_clamp
 
 pub const ink = rgb(0x33261f)
 pub const graphite = rgb(0x39414d)
+pub const yellow = rgb(0xf2c230)
 pub const paper = rgb(0xfffaf0)
 pub const clay = rgb(0xe8d3ab)
 pub const grass = rgb(0x5f7847)

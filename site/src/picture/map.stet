@@ -9,10 +9,13 @@ import ./arrows
 import ./brush { Brush }
 import ./chalk
 import ./colors { paint_for }
+import ./heights
 import ./markers { draw_marker }
 import ./notes { draw_note }
 import ./scenery
 import ./space { Point, center_of, map_camera }
+
+const corner = Point { x: 0.3, y: 0.3 }
 
 pub data MapPicture {
   yard: Yard,
@@ -24,7 +27,7 @@ pub data MapPicture {
   wrong: Aim? = none,
   culprit: Cell? = none,
   cursor: Cell? = none,
-  // The placements that a page of a hint rules out, and those that it leaves.
+  // The placements that a page of a hint rules out, and those that it or the pencil leaves.
   failing: List<Fall> = [],
   surviving: List<Fall> = [],
   // If one of the failing placements is singled out, the rest are drawn faintly.
@@ -33,6 +36,11 @@ pub data MapPicture {
   supposed: Fall? = none,
   // Of these, only the notes are drawn.
   marks: List<Mark> = [],
+  struck: List<Fall> = [],
+  // The marker that's being studied, in which case the surviving placements show their heights.
+  studied: Cell? = none,
+  // A placement that's drawn in full, but whose rubble isn't counted.
+  sketch: Fall? = none,
 }
 
 pub fn MapPicture.draw(self, pen: CanvasRenderingContext2D) {
@@ -50,8 +58,28 @@ fn MapPicture.falls(self) -> List<Fall> { @plan.filter_map(placed => placed) }
 
 fn MapPicture.rubble_on(self, cell: Cell) -> Int { rubble_on(@plan + [@supposed], cell) }
 
+fn MapPicture.tiled(self) -> List<Fall> {
+  if @studied is none { [] } else { @surviving }
+}
+
+// The corner in which a marker or a note makes way for a square's heights, beside their arrow.
+fn MapPicture.corner_by_tiles(self, cell: Cell) -> Point? {
+  heading = (try @tiled().first_where(fall => fall.base == cell)).heading
+  Point {
+    x: if heading == :west { -0.36 } else { 0.36 },
+    y: if heading == :north { -0.36 } else { 0.36 },
+  }
+}
+
 fn MapPicture.draw_plan(self, brush: Brush) {
+  if @studied is some(cell) {
+    brush.square(center_of(cell), 0.95)
+    brush.fill(colors.yellow)
+    brush.stroke(colors.graphite, 0.05)
+  }
+
   for fall in @falls() { chalk.draw_fall(brush, fall) }
+  if @sketch is some(fall) { chalk.draw_sketch(brush, fall) }
   if @wrong is some(line) {
     // A line that's too short for any chimney is most likely on its way to being longer.
     color = if line.fall() is none { colors.soil } else { colors.bad }
@@ -76,8 +104,15 @@ fn MapPicture.draw_markers(self, brush: Brush) {
     // A marker shrinks into the corner of its square to make way for a base.
     is_on_base =
       @falls().any(fall => fall.base == measure.cell) or @wrong?.base == some(measure.cell)
-    (nudge, size) = if is_on_base { (0.3, 0.6) } else { (0.0, 1.0) }
-    brush.facing(center_of(measure.cell).plus(Point { x: nudge, y: nudge }), size, () => {
+    (nudge, size) = if @corner_by_tiles(measure.cell) is some(spot) {
+      (spot, 0.5)
+    } else if is_on_base {
+      (corner, 0.6)
+    } else {
+      (Point {}, 1.0)
+    }
+
+    brush.facing(center_of(measure.cell).plus(nudge), size, () => {
       draw_marker(brush, measure.total, @rubble_on(measure.cell))
     })
   }
@@ -89,12 +124,17 @@ fn MapPicture.draw_notes(self, brush: Brush) {
 
     // A note shrinks into the corner too, where it's clear of a base's number and of the bricks.
     is_covered = @falls().any(fall => fall.touches(cell))
-    (nudge, size) = if is_covered { (0.3, 0.125) } else { (0.0, 0.18) }
-    brush.facing(
-      center_of(cell).plus(Point { x: nudge, y: nudge }),
-      size,
-      () => draw_note(brush, note),
-    )
+      or @anchor == some(cell)
+      or @wrong?.base == some(cell)
+    (nudge, size) = if @corner_by_tiles(cell) is some(spot) {
+      (spot, 0.1)
+    } else if is_covered {
+      (corner, 0.125)
+    } else {
+      (Point {}, 0.18)
+    }
+
+    brush.facing(center_of(cell).plus(nudge), size, () => draw_note(brush, note))
   }
 }
 
@@ -108,6 +148,9 @@ fn MapPicture.draw_pointers(self, brush: Brush) {
 
   if @singled_out is some(fall) { arrows.draw_arrow(brush, fall, colors.bad) }
   for fall in @surviving { arrows.draw_arrow(brush, fall, colors.ink) }
+  for fall in @struck { arrows.draw_crossed_arrow(brush, fall) }
+  heights.draw_tiles(brush, @tiled(), @sketch)
+  if @sketch is some(fall) { chalk.draw_target(brush, fall) }
   for fall in @targets { chalk.draw_target(brush, fall) }
   if @cursor is some(cell) { chalk.draw_frame(brush, cell, colors.ink, 0.03) }
   if @culprit is some(cell) { chalk.draw_frame(brush, cell, colors.bad, 0.07) }

@@ -5,6 +5,9 @@ import ./grid { Cell }
 import ./marks { Mark, is_against, is_ruled_out }
 import ./yard { Plan, Yard }
 
+// What the pencil can study.
+pub type Subject = chimney(Height) | marker(Cell)
+
 // With the other chimneys where they lie, it stays on the map, touches no shed or base, has its own
 // base left alone, and spoils no marker.
 pub spec fn is_possible(yard: Yard, plan: [Fall?], fall: Fall) -> Bool {

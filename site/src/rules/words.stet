@@ -4,6 +4,7 @@ import ./fall { Fall }
 import ./game { Game, Refusal }
 import ./grid { Cell }
 import ./marks { Note, note_on }
+import ./placements { Subject }
 import ./yard { rubble_on }
 
 pub const invitation = "Drag from where a chimney stood to where its tip landed."
@@ -50,6 +51,29 @@ pub fn fixed(fall: Fall, before: Game, after: Game) -> Text {
   lifted =
     before.falls().filter(other => other.height != fall.height and not after.falls().has(other))
   if lifted.is_empty() { news } else { "{news} That took {names(lifted)} off the map." }
+}
+
+pub fn studying(subject: Subject) -> Text {
+  match subject {
+    :chimney(height) =>
+      "Studying the {height}. To strike a placement out, choose its base and then its tip."
+    :marker(cell) =>
+      "Studying {cell.name()}. Each arrow has the heights that could reach it from there."
+  }
+}
+
+pub fn findings(subject: Subject, open: Int, struck: Int) -> Text {
+  count = open.with_noun("open placement", "open placements")
+  match subject {
+    :chimney(height) if struck == 0 => "The {height} has {count}."
+    :chimney(height) => "The {height} has {count}, and {struck} struck out."
+    :marker(cell) if open == 0 => "Nothing left can reach {cell.name()}."
+    :marker(cell) => "{count} can reach {cell.name()}."
+  }
+}
+
+pub fn named(fall: Fall, is_struck: Bool) -> Text {
+  "The {fall.height} {course(fall)}{if is_struck { ", struck out" } else { "" }}"
 }
 
 pub fn noted(cell: Cell, written: Note?) -> Text {

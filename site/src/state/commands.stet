@@ -27,6 +27,6 @@ pub fn run(order: Order) {
     :clear => play.clear()
     :hint => tutor.open()
     :pencil => if not show.is_on { pencil.toggle() }
-    :cancel => return
+    :cancel => pencil.stop_studying()
   }
 }

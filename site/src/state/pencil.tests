@@ -53,8 +53,7 @@ test "a square's note goes round, and the counts, the map and a screen reader fo
   desk.click("B2")
   expect desk.note("B2") == "none" and desk.counts() == "12 5"
   desk.click("D2")
-  expect desk.message() == "A shed or a marker takes no note."
-    and desk.tab.is_disabled("Start over")
+  expect desk.message() == "A shed takes no note." and desk.tab.is_disabled("Start over")
   desk.tab.click("Undo")
   expect desk.note("B2") == "empty"
   desk.tab.click("Redo")

@@ -70,7 +70,7 @@ pub fn fix(lesson: Lesson) {
 
 pub fn turn_note(cell: Cell) {
   before = copy @draft
-  if not @draft.turn_note(cell) { return tell("A shed or a marker takes no note.") }
+  if not @draft.turn_note(cell) { return tell("A shed takes no note.") }
   @history.record(before)
   moved(words.noted(cell, note_on(@draft.marks, cell)))
 }

@@ -19,7 +19,10 @@ pub live picture = choose_picture()
 
 fn choose_picture() -> Picture {
   if tutor.lesson is some(lesson) { return :map(hint_picture(lesson)) }
-  if not show.is_on { return :map(plan_picture()) }
+  if not show.is_on {
+    return :map(if pencil.is_on { pencil_picture() } else { plan_picture() })
+  }
+
   falls = play.game.falls()
   :finale(FinalePicture { yard: play.yard, falls, seconds: show.seconds, turn: show.turn })
 }
@@ -42,6 +45,19 @@ fn hint_picture(lesson: Lesson) -> MapPicture {
   map
 }
 
+fn pencil_picture() -> MapPicture {
+  MapPicture {
+    yard: play.yard,
+    plan: play.game.plan,
+    cursor: hand.cursor,
+    marks: play.draft.marks,
+    surviving: pencil.open,
+    struck: pencil.struck,
+    studied: if pencil.subject is some(:marker(cell)) { cell } else { none },
+    sketch: pencil.spotlight.map(at => pencil.shown[at]),
+  }
+}
+
 // The plan, as it would be if the move in hand were finished now.
 fn plan_picture() -> MapPicture {
   var map = MapPicture {
@@ -53,7 +69,6 @@ fn plan_picture() -> MapPicture {
     marks: play.draft.marks,
   }
 
-  if pencil.is_on { return map }
   aim = hand.aim else return map
   if play.refusal_of(aim) is some(reason) {
     map.wrong = aim

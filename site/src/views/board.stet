@@ -4,6 +4,7 @@ import ../picture/space { Point, canvas_size, map_point }
 import ../rules/grid { Cell }
 import ../rules/words
 import ../state/hand
+import ../state/pencil
 import ../state/play
 import ../state/scene
 import ../state/show
@@ -11,6 +12,8 @@ import ../state/tutor
 
 const map_label =
   "Map of the yard. Move with the arrow keys, and press Enter on a base and then on its tip."
+
+const pencil_label = "Map of the yard, with the pencil on. Move with the arrow keys, and press Enter to choose a square."
 
 const model_label = "Model of the yard, with its chimneys falling between the sheds. The left and right arrow keys turn it."
 
@@ -42,7 +45,9 @@ pub view Board() {
     role="application"
     tabindex="0"
     class.model={show.is_on}
-    aria-label={if show.is_on { model_label } else { map_label }}
+    aria-label={
+      if show.is_on { model_label } else if pencil.is_on { pencil_label } else { map_label }
+    }
     on.keydown={press_key(event)}
     on.mount={watch(element)}
     on.pointerdown={if event.button == 0 { press(event) }}
@@ -67,12 +72,14 @@ pub view Board() {
 fn press(event: PointerEvent) {
   if show.is_on { return show.grab(event.id) }
   if tutor.lesson is not none { return tutor.point_at(point_under(event)) }
+  pencil.point_at(point_under(event))
   hand.press_on(event.id, cell_under(event))
 }
 
 fn move(event: PointerEvent) {
   if show.is_on { return show.spin(event.id, -4.0 * event.dx / event.width) }
   if tutor.lesson is not none { return tutor.point_at(point_under(event)) }
+  pencil.point_at(point_under(event))
   hand.move_to(event.id, cell_under(event))
 }
 

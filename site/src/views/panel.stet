@@ -7,6 +7,7 @@ import ../state/play
 import ./help { Rules }
 import ./legend { Legend }
 import ./rack { Rack }
+import ./study { Study }
 
 pub view Panel() {
   live measures = play.yard.measures
@@ -45,6 +46,7 @@ pub view Panel() {
       <Icon name={icons.lightbulb}/>"Hint"
     </button>
   </div>
+  if pencil.is_on { <Study/> }
   if pencil.is_on or play.draft.marks.any(mark => mark is :note(_, _)) { <Legend/> }
   <Rules/>
 }

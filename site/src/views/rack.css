@@ -24,6 +24,8 @@ button {
   padding: 0;
 }
 
+button[aria-pressed="true"] { background: rgb(242 194 48 / 0.55); box-shadow: inset 0 0 0 2px #39414d }
+
 /* A shaft has a band for each square of its height. */
 .shaft {
   grid-area: 1 / 1;

@@ -35,6 +35,7 @@ pub view Rack() {
               label(height, placed, is_fixed)
             }
           }
+          aria-pressed={if pencil.is_on { pencil.subject == some(:chimney(height)) }}
           on.click={pick(chimney)}
         >
           <span class="shaft"></span>
@@ -66,8 +67,8 @@ fn pencil_label(height: Height, placed: Fall?, open: Int) -> Text {
 
 fn pick(chimney: Int) {
   hand.let_go()
-  if pencil.is_on { return }
-  if play.game.plan[chimney] is not none { return play.lift(chimney) }
   height = play.yard.heights[chimney]
+  if pencil.is_on { return pencil.choose(:chimney(height)) }
+  if play.game.plan[chimney] is not none { return play.lift(chimney) }
   play.tell("To lay the {height}, drag from its base to a square {height} away.")
 }
