@@ -1,6 +1,7 @@
 // What the page says about falls and plans. A chimney is named by its height, as in "the 5".
 import ./draft { Draft }
 import ./fall { Fall }
+import ./flaw { Flaw }
 import ./game { Game, Refusal }
 import ./grid { Cell }
 import ./marks { Note, note_on }
@@ -74,6 +75,25 @@ pub fn findings(subject: Subject, open: Int, struck: Int) -> Text {
 
 pub fn named(fall: Fall, is_struck: Bool) -> Text {
   "The {fall.height} {course(fall)}{if is_struck { ", struck out" } else { "" }}"
+}
+
+pub fn struck(fall: Fall, is_struck: Bool) -> Text {
+  "The {fall.height} {course(fall)} is {if is_struck { "struck out" } else { "restored" }}."
+}
+
+// Why there's no need to strike a placement out.
+pub fn impossible(fall: Fall, flaw: Flaw) -> Text {
+  reason = match flaw {
+    :leaves_map => "it would run off the map"
+    :hits_shed(shed) => "it would hit the shed at {shed.name()}"
+    :stands_on(measure) => "it would stand on the rubble at {measure.cell.name()}"
+    :clashes(other) if fall.touches(other.base) => "it would touch the {other.height}’s base"
+    :clashes(other) => "it would stand where the {other.height} lies"
+    :overloads(measure) => "{measure.cell.name()} would have too much rubble"
+    :crowds_out(_) | :starves(_, _) => panic("only a hint looks that far ahead")
+  }
+
+  "The {fall.height} {course(fall)} is already impossible: {reason}."
 }
 
 pub fn noted(cell: Cell, written: Note?) -> Text {

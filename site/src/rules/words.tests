@@ -8,6 +8,25 @@ test refused {
   5, :fixed                            => "A hint has fixed the 5, so it stays where it is."
 }
 
+// Why a placement can't be struck in the sample yard, with the 4 in its true place.
+fn objection_to(fall: Fall) -> Text {
+  draft = Draft(Game.resume(crossing_puzzle(), [crossing_answer()[1]], []))
+  impossible(fall, draft.objection(fall) else panic("it's possible")).cut(':').1 else ""
+}
+
+test objection_to {
+  fall_of(3, "C1", :north) => " it would run off the map."
+  fall_of(3, "B1", :east)  => " it would hit the shed at E1."
+  fall_of(3, "C2", :south) => " it would stand on the rubble at C2."
+  fall_of(3, "A1", :south) => " it would touch the 4’s base."
+  fall_of(3, "D5", :west)  => " A5 would have too much rubble."
+}
+
+test "a placement whose base is under another fall says so" {
+  expect impossible(fall_of(3, "B4", :north), :clashes(fall_of(4, "E4", :west)))
+    == "The 3 north from B4 is already impossible: it would stand where the 4 lies."
+}
+
 test progress {
   1, 6, 0 => "1 of 6 chimneys laid"
   1, 6, 1 => "1 of 6 chimneys laid, 1 pencil mark"

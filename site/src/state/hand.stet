@@ -1,5 +1,5 @@
 // The move that the player is in the middle of. A fall is either dragged from its base to its tip,
-// or made by choosing one and then the other.
+// or made by choosing one and then the other. It's then laid, or with the pencil, struck out.
 import ../rules/gesture { Aim, aim_at, are_in_line }
 import ../rules/grid { Cell, Heading }
 import ./pencil
@@ -55,11 +55,11 @@ pub fn release(pointer: Int) {
   if is_another(pointer) { return }
   dragged = @aim
   held = @press.take() else return
-  if not held.is_drag {
-    choose(held.from)
-  } else if dragged is some(line) and not pencil.is_on {
-    play.lay(line)
-  }
+  if not held.is_drag { choose(held.from) } else if dragged is some(line) { finish(line) }
+}
+
+fn finish(line: Aim) -> ignorable Bool {
+  if pencil.is_on { pencil.strike(line) } else { play.lay(line) }
 }
 
 pub fn leave() {
@@ -83,19 +83,19 @@ pub fn drop() {
 }
 
 pub fn choose(cell: Cell) {
-  if pencil.is_on { return pencil.choose_square(cell) }
+  if pencil.is_on and pencil.subject is not some(:chimney(_)) { return pencil.choose_square(cell) }
   if @anchor is some(base) and are_in_line(base, cell) {
     line = aim_at(base, cell) else return drop()
 
     // A square that's next to the base is most likely the one that was meant as the base.
     if line.length > 1 {
-      if play.lay(line) { let_go() }
+      if finish(line) { let_go() }
       return
     }
   }
 
   @anchor = none
-  if play.game.chimney_on(cell) is some(chimney) {
+  if not pencil.is_on and play.game.chimney_on(cell) is some(chimney) {
     play.lift(chimney)
   } else if play.yard.sheds.has(cell) {
     play.tell("No chimney stood on a shed.")

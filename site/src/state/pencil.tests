@@ -1,5 +1,6 @@
 import test_tabs { css, wait }
-import ../page { board, first_yard, open_in, pencil_in, solved_first_yard }
+import ../page { board, chimney, first_yard, open_in, pencil_in, solved_first_yard }
+import ../picture/colors
 
 with test_tabs
 
@@ -36,7 +37,7 @@ test "with the pencil on, neither the map nor the rack lays or lifts a chimney" 
   desk.click("B5")
   desk.click("E4")
   desk.drag("B2", "B5")
-  desk.tab.click(css(".rack .down"))
+  desk.tab.click(chimney(4))
   for name in ["E4", "B2", "B5"] { desk.click(name) }
   desk.press("p")
   expect desk.rack() == ["3", "4E4←"]
@@ -95,4 +96,60 @@ test "another tab's marks arrive without putting this tab's pencil down" {
   }
 
   expect first.message() == words.pencil_invitation
+}
+
+test "a drag or two choices strike a placement out or restore it, unless it's impossible" {
+  set_time_limit(120s)
+  desk = pencil_in("1")
+  desk.drag("A1", "E1")
+  expect desk.message() == "The 4 east from A1 is struck out." and desk.counts() == "12 4"
+  expect desk.finding() == "The 4 has 4 open placements, and 1 struck out."
+  expect desk.arrows(colors.bad) == ["east from A1"] and desk.arrows(colors.ink).size == 4
+  expect desk.tab.is_visible("0 of 2 chimneys laid")
+  desk.click("A1")
+  desk.click("E1")
+  expect desk.message() == "The 4 east from A1 is restored." and desk.counts() == "12 5"
+  expect desk.arrows(colors.bad).is_empty()
+  desk.tab.click("Undo")
+  expect desk.counts() == "12 4" and desk.step_through()[0] == "The 4 east from A1, struck out"
+  desk.stretch("E1", "A1")
+  expect desk.framed(colors.bad, 0.475) == ["A1"]
+  desk.tab.pointer_up()
+  expect desk.message()
+    == "The 4 west from E1 is already impossible: A1 would have too much rubble."
+  desk.drag("E1", "C1")
+  expect desk.message() == "No chimney here is 2 squares tall."
+  desk.tab.click("Undo")
+  expect desk.tab.is_disabled("Undo") and desk.tab.is_disabled("Start over")
+}
+
+test "a chosen base shows the studied chimney's tips, but the distance picks the chimney" {
+  desk = pencil_in("1")
+  desk.tab.click(chimney(4))
+  desk.click("E4")
+  desk.point_at("D3")
+  expect desk.framed(colors.paint_for(4), 0.42) == ["A4"]
+  desk.click("B4")
+  expect desk.counts() == "11 5" and desk.finding().starts_with("The 3 has 11 open")
+}
+
+test "a strike is kept, and isn't drawn, while its placement is impossible" {
+  set_time_limit(120s)
+  desk = pencil_in("1")
+  desk.drag("A1", "D1")
+  expect desk.counts() == "11 5"
+  desk.press("p")
+  desk.drag("B1", "B5")
+  desk.press("p")
+  desk.tab.click(chimney(3))
+  expect desk.counts() == "6 5" and desk.arrows(colors.bad).is_empty()
+  expect desk.arrows(colors.ink) == [
+    "south from C1", "south from E1", "west from E3", "north from E4", "west from E4",
+    "north from E5",
+  ]
+  desk.press("p")
+  desk.click("B1")
+  desk.press("p")
+  desk.tab.click(chimney(3))
+  expect desk.counts() == "11 5" and desk.arrows(colors.bad) == ["east from A1"]
 }

@@ -1,6 +1,7 @@
 // The yard that's open, and what the player has done in it.
 import extra/undo { History }
 import ../rules/draft { Draft }
+import ../rules/fall { Fall }
 import ../rules/game { Game, Refusal }
 import ../rules/gesture { Aim }
 import ../rules/grid { Cell }
@@ -66,6 +67,26 @@ pub fn fix(lesson: Lesson) {
   if not @draft.fix(lesson) { return }
   @history.record(before)
   moved(words.fixed(lesson.deduction.fall, before.game, @game))
+}
+
+// The placement that a line makes, if the yard has a chimney of that length.
+pub fn placement_of(aim: Aim) -> Fall? {
+  fall = try aim.fall()
+  if @yard.heights.has(fall.height) { fall } else { none }
+}
+
+// Returns false, and says why, if the placement can be neither struck out nor restored.
+pub fn toggle_strike(fall: Fall) -> Bool {
+  if @draft.objection(fall) is some(flaw) {
+    @message = words.impossible(fall, flaw)
+    return false
+  }
+
+  before = copy @draft
+  if not @draft.toggle_strike(fall) { return false }
+  @history.record(before)
+  moved(words.struck(fall, @draft.marks.has(:strike(fall))))
+  true
 }
 
 pub fn turn_note(cell: Cell) {

@@ -1,6 +1,7 @@
 // Chooses what the canvas shows.
 import ../picture/finale { FinalePicture }
 import ../picture/map { MapPicture }
+import ../rules/deduction { Failure }
 import ../rules/fall { Fall, falls_from }
 import ../rules/game { Refusal }
 import ../rules/gesture { Aim }
@@ -46,9 +47,11 @@ fn hint_picture(lesson: Lesson) -> MapPicture {
 }
 
 fn pencil_picture() -> MapPicture {
-  MapPicture {
+  var map = MapPicture {
     yard: play.yard,
     plan: play.game.plan,
+    anchor: hand.anchor,
+    targets: pencil.shown.filter(fall => some(fall.base) == hand.anchor),
     cursor: hand.cursor,
     marks: play.draft.marks,
     surviving: pencil.open,
@@ -56,6 +59,16 @@ fn pencil_picture() -> MapPicture {
     studied: if pencil.subject is some(:marker(cell)) { cell } else { none },
     sketch: pencil.spotlight.map(at => pencil.shown[at]),
   }
+
+  aim = hand.aim else return map
+  map.sketch = play.placement_of(aim)
+  if map.sketch is some(fall) and play.draft.objection(fall) is some(flaw) {
+    map.culprit = reasons.culprit(Failure { fall, flaw })
+    map.sketch = none
+  }
+
+  if map.sketch is none { map.wrong = aim }
+  map
 }
 
 // The plan, as it would be if the move in hand were finished now.

@@ -1,6 +1,6 @@
 import random
 import test_tabs { BrowserTab, css, open_blank_tab, wait }
-import ../page { Desk, open_in }
+import ../page { Desk, chimney, open_in, pencil_in }
 import ../rules/grid
 import ../rules/works { from_code }
 
@@ -46,6 +46,28 @@ test "the yard whose plan changed last comes first" {
   expect unfinished(large) == [daily]
   tab.click("Undo")
   expect unfinished(large) == ["Large yard no. 7 2 of 6 chimneys laid", daily]
+}
+
+test "marks reach a second tab, outlast a reload, and make a yard unfinished until Start over" {
+  set_time_limit(120s)
+  large = pencil_in("large-7")
+  large.click("B2")
+  large.drag("E6", "J6")
+  second = pencil_in("large-7")
+  expect second.note("B2") == "no base" and second.counts() == large.counts()
+  second.tab.click(chimney(5))
+  expect second.finding().ends_with("and 1 struck out.")
+  open_in(large.tab, "2").tab.reload()
+  entry = "Large yard no. 7 0 of 6 chimneys laid, 2 pencil marks"
+  expect unfinished(large) == [entry]
+  large.tab.click("Yards")
+  large.tab.click("Large yard no. 7, 0 of 6 chimneys laid, 2 pencil marks")
+  wait(1s)
+  expect large.counts() == "" and large.note("B2") == "no base"
+  large.tab.click("Start over")
+  expect large.note("B2") == "none" and unfinished(large).is_empty()
+  large.tab.click("Undo")
+  expect large.note("B2") == "no base" and unfinished(large) == [entry]
 }
 
 test "a yard that has been solved isn't listed again" {
