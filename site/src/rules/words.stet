@@ -4,7 +4,7 @@ import ./fall { Fall }
 import ./flaw { Flaw }
 import ./game { Game, Refusal }
 import ./grid { Cell }
-import ./marks { Note, note_on }
+import ./marks { Mark, Note, is_ruled_out, note_on }
 import ./placements { Subject }
 import ./yard { rubble_on }
 
@@ -45,6 +45,11 @@ pub fn refused(height: Int, reason: Refusal) -> Text {
 pub fn laid(game: Game, fall: Fall) -> Text {
   news = "The {fall.height} lies {course(fall)}."
   if trouble(game) is some(problem) { "{news} {problem}" } else { news }
+}
+
+// Adds a reminder to some news about a placement, if a mark rules that out.
+pub fn with_reminder(news: Str, marks: [Mark], fall: Fall) -> Text {
+  if is_ruled_out(marks, fall) { "{news} You had ruled that out." } else { news }
 }
 
 pub fn fixed(fall: Fall, before: Game, after: Game) -> Text {

@@ -48,7 +48,7 @@ pub fn lay(aim: Aim) -> ignorable Bool {
 
   fall = aim.fall() else return false
   @history.change(edit @draft, it => it.place(fall))
-  moved(words.laid(@game, fall))
+  moved(words.with_reminder(words.laid(@game, fall), @draft.marks, fall))
   true
 }
 

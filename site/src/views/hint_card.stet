@@ -2,6 +2,7 @@
 import icons { Icon }
 import ../rules/lesson { Lesson, topic_of }
 import ../rules/reasons
+import ../rules/words
 import ../state/play
 import ../state/tutor
 
@@ -16,7 +17,7 @@ pub view HintCard(lesson: Lesson) {
       </button>
     </header>
     <div class="reasoning" aria-live="polite">
-      <p class="argument">{reasons.argument(lesson)}</p>
+      <p class="argument">{argument(lesson)}</p>
       <Spotlight lesson={lesson}/>
     </div>
     <div class="tools">
@@ -32,6 +33,13 @@ pub view HintCard(lesson: Lesson) {
     <Ledger lesson={lesson}/>
     if not @footing.is_empty() { <p class="footing muted">{@footing}</p> }
   </section>
+}
+
+// Only the conclusion mentions the marks, since an earlier page would give the answer away.
+fn argument(lesson: Lesson) -> Text {
+  point = reasons.argument(lesson)
+  if not lesson.is_concluded() { return point }
+  words.with_reminder(point, play.draft.marks, lesson.deduction.fall)
 }
 
 view Spotlight(lesson: Lesson) {

@@ -1,5 +1,5 @@
 import test_tabs { css, open_tab }
-import ../page { Desk, board, first_yard }
+import ../page { Desk, board, chimney, first_yard, pencil_in }
 import ../picture/colors { Color }
 import ../rules/grid
 
@@ -257,4 +257,65 @@ test "the page about bases in rubble says what can't lie on a base" {
   desk.tab.click("Rule them out")
   expect shown(desk, ".argument")
     == "Of the 62 left, 15 would stand on a marker that shows rubble. No rubble can lie on a base."
+}
+
+// The notes on C1 and D4, and the 4's placements that are struck out.
+fn marks_of(desk: Desk) -> List<Text> {
+  is_laid = desk.base("E4") == 4
+  notes: List<Text> = [desk.note("C1"), desk.note("D4", in_corner: is_laid)]
+  desk.press("p")
+  desk.tab.click(chimney(4))
+  struck = desk.arrows(colors.bad)
+  desk.press("p")
+  notes + struck
+}
+
+test "a move against a mark says so and keeps it, and a hint erases just the marks in its way" {
+  set_time_limit(120s)
+  desk = pencil_in("1")
+  for name in ["D4", "D4", "C1"] { desk.click(name) }
+  desk.drag("E4", "A4")
+  desk.drag("A1", "E1")
+  desk.press("p")
+  all: List<Text> = ["no base", "no rubble", "east from A1", "west from E4"]
+  desk.drag("E4", "A4")
+  expect desk.message() == "The 4 lies west from E4. You had ruled that out."
+    and marks_of(desk) == all
+  desk.tab.click("Undo")
+  desk.tab.click("Hint")
+  while desk.tab.is_visible("Rule them out") {
+    expect not desk.tab.has_text(css(".hint"), "You had ruled")
+    desk.tab.click("Rule them out")
+  }
+
+  expect shown(desk, ".ledger dd") == "100 −92 −1 −2 −4 1"
+  expect shown(desk, ".argument")
+    == "Only one placement is left. The 4 fell west from E4. You had ruled that out."
+  desk.tab.click("Fix it there")
+  expect marks_of(desk) == ["no base", "none", "east from A1"]
+  desk.tab.click("Undo")
+  expect desk.rack() == ["3", "4"] and marks_of(desk) == all
+}
+
+test "a mark against some other placement isn't mentioned, and a hint leaves the pencil on" {
+  desk = pencil_in("1")
+  desk.click("C1")
+  desk.read_hint()
+  expect shown(desk, ".argument") == "Only one placement is left. The 4 fell west from E4."
+  expect not desk.tab.is_visible("Pencil on")
+  desk.tab.click("Fix it there")
+  expect desk.tab.is_visible("Pencil on") and desk.note("C1") == "no base"
+  desk.press("p")
+  desk.drag("E3", "B3")
+  expect not desk.message().contains("ruled")
+}
+
+test "a yard is solved whatever its marks say" {
+  desk = pencil_in("1")
+  desk.click("B2")
+  desk.drag("E4", "A4")
+  desk.press("p")
+  desk.drag("E4", "A4")
+  desk.drag("B2", "B5")
+  expect desk.tab.is_visible("Solved. Stand well back!")
 }
