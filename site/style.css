@@ -120,6 +120,15 @@ canvas.model { cursor: grab; touch-action: pan-y }
   .tally { margin-top: -0.3rem }
 }
 
+/* The five buttons share one row, even at the size that a touch screen gives them. */
+aside { container-type: inline-size }
+.message + .tools { gap: 0.375rem }
+.message + .tools button:not(.icon) { flex: 1 1 auto; gap: 0.3rem; padding-inline: 0.3rem; font-size: 0.875rem }
+
+@container (width < 21rem) {
+  .message + .tools button:not(.icon) svg { display: none }
+}
+
 /* With no room beside it, the map goes above the rest. */
 @media (max-width: 52rem) and (orientation: portrait), (width < 35rem) {
   .page { width: auto; max-width: 38rem }
@@ -132,4 +141,17 @@ canvas.model { cursor: grab; touch-action: pan-y }
   html { --map-size: min(100vw - 1.5rem, 36.5rem, 100svh - 18rem); scroll-padding-top: calc(var(--map-size) + 0.85rem) }
   .easel { position: sticky; top: 0; padding-top: 0.25rem; background: var(--paper) }
   .stage { max-width: var(--map-size); margin-inline: auto }
+}
+
+/* On a short phone everything closes up, so that the map, the rack and the buttons show together. */
+@media (max-width: 52rem) and (orientation: portrait) and (34rem <= height < 48rem) {
+  html { --map-size: clamp(16rem, min(100vw - 1.5rem, 100svh - 20.5rem), 36.5rem) }
+  .page { padding-top: 0 }
+  .page > header { margin-bottom: 0 }
+  .easel { padding-bottom: 0.35rem }
+  aside { gap: 0.3rem }
+  h1 { font-size: 1.05rem }
+  h2 { font-size: 1rem; line-height: 1.25 }
+  .tally { margin-top: -0.15rem; font-size: 0.8rem; line-height: 1.2 }
+  .message { font-size: 0.875rem; line-height: 1.25 }
 }

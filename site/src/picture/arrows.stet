@@ -24,14 +24,14 @@ pub fn draw_arrow(brush: Brush, fall: Fall, color: Color, size: F64 = 1.0, opaci
 
 // The cross is larger than the arrow, so that it can be seen on a phone.
 pub fn draw_crossed_arrow(brush: Brush, fall: Fall) {
-  draw_arrow(brush, fall, colors.ink, opacity: 0.45)
+  draw_arrow(brush, fall, colors.ink, size: 1.2, opacity: 0.6)
   aim = aim_of(fall)
   brush.pen.begin_path()
-  for aside in [-0.15, 0.15] {
-    brush.outline([along(aim, 0.22, aside: aside), along(aim, 0.48, aside: -aside)])
+  for aside in [-0.19, 0.19] {
+    brush.outline([along(aim, 0.2, aside: aside), along(aim, 0.5, aside: -aside)])
   }
 
-  brush.stroke(colors.bad, 0.055)
+  brush.stroke(colors.bad, 0.045)
 }
 
 // The position of the fall whose arrow is nearest to a point, if any is within reach.

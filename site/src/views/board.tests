@@ -1,5 +1,6 @@
-import test_tabs { TestColor, css, open_blank_tab }
-import ../page { Desk, board, first_yard }
+import test_tabs { BrowserTab, TestColor, css, open_blank_tab }
+import ../page { Desk, board, chimney, first_yard, open_in }
+import ../rules/samples { cell }
 
 with test_tabs
 
@@ -57,6 +58,110 @@ test "the map stays in sight through a hint and the finale, in a window of any s
   }
 
   expect desk.tab.is_focused("Skip")
+}
+
+fn phone(has_touch: Bool) -> BrowserTab {
+  tab = open_blank_tab()
+  if has_touch { tab.add_touch_screen() }
+  tab.resize(360, 640)
+  tab
+}
+
+// A touch screen gets larger buttons.
+test "on a small phone, the whole map, the rack and the buttons show together" {
+  set_time_limit(120s)
+  desk = open_in(phone(each(false, true)), "12")
+  controls: List<Text> = [css("h1"), css(".rack"), css(".message"), "Pencil", "Undo", "Hint"]
+  expect_in_sight(desk, (360, 640), controls)
+  desk.tab.click("Pencil")
+  desk.tab.click(chimney(7))
+  expect_in_sight(desk, (360, 640), controls + [css(".study")])
+  desk.drag("A8", "H8")
+  desk.drag("J1", "J8")
+  expect_in_sight(desk, (360, 640), controls + [css(".study")])
+  expect not desk.tab.overflows_horizontally(css("html"))
+}
+
+test "the five buttons fit their row in a narrow window" {
+  (width, height) = each((320, 568), (568, 320), (1280, 800))
+  desk = open_in(phone(true), "12")
+  desk.tab.resize(width, height)
+  desk.tab.tap("Pencil")
+  expect not desk.tab.overflows_horizontally(css(".tools"))
+    and not desk.tab.overflows_horizontally(css("html"))
+}
+
+type Means = touch | keyboard
+
+fn tab_to(desk: Desk, target: Str) {
+  for _ in 0..40 {
+    if desk.tab.is_focused(target) { return }
+    desk.press("tab")
+  }
+
+  panic("Tab never reaches {target}")
+}
+
+fn push(desk: Desk, means: Means, button: Str) {
+  if means == :touch { return desk.tab.tap(button) }
+  tab_to(desk, button)
+  desk.press("enter")
+}
+
+fn choose(desk: Desk, means: Means, squares: Str) {
+  for name in squares.words() {
+    if means == :touch {
+      (x, y) = desk.pixel(name)
+      desk.tab.finger_down(board(), x, y)
+      desk.tab.finger_up()
+    } else {
+      tab_to(desk, board())
+      desk.press("up left ".repeat(desk.side))
+      desk.press("right ".repeat(cell(name).column) + "down ".repeat(cell(name).row) + "enter")
+    }
+  }
+}
+
+test "squares can be noted and placements struck by touch alone, and by the keyboard alone" {
+  set_time_limit(120s)
+  means = each(Means.all)
+  desk = open_in(phone(means == :touch), "1")
+  push(desk, means, "Pencil")
+  for counts in ["11 5", "10 3", "9 3", "12 5"] {
+    choose(desk, means, "B2 D2")
+    expect desk.counts() == counts and desk.message() == "A shed takes no note."
+  }
+
+  push(desk, means, chimney(4))
+  choose(desk, means, "A1 E1")
+  expect desk.counts() == "12 4"
+}
+
+test "a marker can be studied by touch alone, and by the keyboard alone" {
+  set_time_limit(120s)
+  means = each(Means.all)
+  desk = open_in(phone(means == :touch), "12")
+  push(desk, means, "Pencil")
+  choose(desk, means, "A3")
+  for name in ["The 7 west from H3", "The 8 west from I3", "The 9 west from J3"] {
+    push(desk, means, "Next placement")
+    expect desk.finding() == name
+  }
+
+  push(desk, means, "Pencil")
+  choose(desk, means, "A8 J8")
+  push(desk, means, "Pencil")
+  choose(desk, means, "A3")
+  expect desk.counts() == "73 45 31 22 11 8 8"
+    and desk.finding() == "2 open placements can reach A3."
+  choose(desk, means, "I3")
+  expect desk.finding() == "1 open placement can reach A3."
+  push(desk, means, "Start over")
+  push(desk, means, "Pencil")
+  choose(desk, means, "G2 G9")
+  push(desk, means, "Pencil")
+  choose(desk, means, "G1")
+  expect desk.finding() == "Nothing left can reach G1."
 }
 
 // All that a pointer can do on the canvas.

@@ -83,3 +83,10 @@ small :global(svg) { width: 0.7rem; height: 0.7rem }
   .rack { --storey: calc(3.4rem / var(--tallest)); padding-top: 0.5rem }
   .shaft { width: 1rem }
 }
+
+@media (max-width: 52rem) and (orientation: portrait) and (34rem <= height < 48rem) {
+  .rack { --storey: calc(1.7rem / var(--tallest)); padding-top: 0.2rem; background-size: 100% 1.1rem, auto }
+  button { grid-template-rows: calc(var(--tallest) * var(--storey)) 1.35rem 1.1rem }
+  b { line-height: 1.35rem }
+  small { line-height: 1 }
+}

@@ -7,5 +7,5 @@
   background: color-mix(in srgb, var(--pencil) 24%, var(--paper));
 }
 
-p { flex: 1; line-height: 1.2 }
+p { flex: 1; font-size: 0.875rem; line-height: 1.2 }
 small { color: var(--muted-foreground); white-space: nowrap }
