@@ -27,6 +27,22 @@ test "the rules show a fall's loads, and the controls are a click away" {
   expect desk.tab.count(css("dialog")) == 0
 }
 
+test "How to play covers the pencil, its key and its notes" {
+  desk = first_yard()
+  desk.tab.click("How to play")
+  for topic in [
+    "Think with the pencil.",
+    "Study a chimney",
+    "Strike a placement out",
+    "Note a square",
+  ] {
+    expect desk.tab.has_text(css("dialog"), topic)
+  }
+
+  expect desk.tab.texts(css("dialog .legend b")) == ["no base", "no rubble", "empty"]
+  expect desk.tab.has_text(css("dialog .shortcuts"), "Pencil")
+}
+
 test "the largest yard and its hint fit a small phone" {
   tab = open_tab("/?yard=12")
   tab.resize(340, 700)

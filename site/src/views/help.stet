@@ -4,6 +4,7 @@ import widgets/dialog
 import widgets/shortcuts
 import ../rules/fall { loads_at_step }
 import ../state/commands { commands }
+import ./legend { Legend }
 
 pub view Rules() {
   <section class="rules" aria-label="Rules">
@@ -70,6 +71,23 @@ pub view Controls(on.close) {
       <b>"Every yard has one answer."</b>
       " The tallest chimneys have the fewest places to fall, and a marker of 1 is always under a tip. A hint rules out a chimney’s placements until one is left. Point at any red arrow to see why it fails."
     </p>
+    <p>
+      <b>"Think with the pencil."</b>
+      " While it’s on, the map and the rack lay nothing, and the rack counts each chimney’s open placements. Those are the ones that fit the map as you’ve laid it, and that you haven’t ruled out."
+    </p>
+    <p>
+      <b>"Study a chimney"</b>
+      " by choosing it in the rack, to see those placements as arrows. With no chimney studied, choose a marker to see what could still reach it. Point at an arrow, or step through them, to see its fall. To stop, choose the same thing again or press Escape."
+    </p>
+    <p>
+      <b>"Strike a placement out"</b>
+      " by dragging the pencil from its base to its tip, or while a chimney is studied, by choosing one and then the other. Do the same to restore it."
+    </p>
+    <p>
+      <b>"Note a square"</b>
+      " by choosing it with no chimney studied. Each time it gets the next of these, and then none. A mark never stops you from laying a chimney."
+    </p>
+    <Legend/>
     <p><b>"By keyboard,"</b>" Tab to the map, move with the arrows, and choose with Enter."</p>
     <shortcuts.Sheet commands={commands}/>
   </dialog.Dialog>
