@@ -33,7 +33,11 @@ pub fn Draft.resume(take game: Game, saved: [Mark]) -> Draft {
   }
 
   var marks = List<Mark>()
-  for mark in saved {
+  for at, mark in saved {
+    invariant every draft: Draft {
+      if draft.game == game and draft.marks == saved { marks == saved[..at] }
+    }
+
     if mark.suits(game.puzzle.yard) and not marks.any(kept => kept.overlaps(mark)) {
       marks.push(mark)
     }
@@ -46,13 +50,15 @@ pub fn Draft.is_blank(self) -> Bool { @game.falls().is_empty() and @marks.is_emp
 
 pub fn Draft.place(edit self, fall: Fall) {
   claim succeeds == ((old @game).refusal(fall) is none)
-  claim @marks == old @marks
+  claim @game == after_laying(old @game, fall) and @marks == old @marks
 
   @game.place(fall)
 }
 
 pub fn Draft.lift(edit self, chimney: Int) {
   require 0 <= chimney < @game.plan.size
+  claim fails == (old @game).is_fixed[chimney]
+  claim if succeeds { @game.plan == (old @game).plan.with_item_at(chimney, none) }
   claim @marks == old @marks
 
   @game.lift(chimney)
@@ -60,17 +66,28 @@ pub fn Draft.lift(edit self, chimney: Int) {
 
 // Fixes a hint's chimney, and erases just the marks that ruled its placement out.
 pub fn Draft.fix(edit self, lesson: Lesson) -> Bool {
-  claim if not result { identical(self, old self) }
-  claim if result {
-    @game.plan[lesson.deduction.chimney] == some(lesson.deduction.fall)
-      and (every mark: Mark {
-        @marks.has(mark) == ((old @marks).has(mark) and not is_against(mark, lesson.deduction.fall))
-      })
+  claim (result, @game) == after_fixing(old @game, lesson)
+  claim every mark: Mark {
+    @marks.has(mark)
+      == ((old @marks).has(mark) and not (result and is_against(mark, lesson.deduction.fall)))
   }
 
   if not @game.fix(lesson) { return false }
   @marks = @marks.filter(mark => not mark.rules_out(lesson.deduction.fall))
   true
+}
+
+// What the same moves do to a game that has no marks.
+spec fn after_laying(game: Game, fall: Fall) -> Game {
+  var bare = game
+  bare.place(fall) catch _ { return game }
+  bare
+}
+
+spec fn after_fixing(game: Game, lesson: Lesson) -> (Bool, Game) {
+  var bare = game
+  is_fixed = bare.fix(lesson)
+  (is_fixed, bare)
 }
 
 // Says why a placement can be neither struck out nor restored, if it can't.

@@ -83,10 +83,14 @@ pub fn reaching(yard: Yard, plan: [Fall?], marks: [Mark], cell: Cell) -> List<Fa
         and is_open(yard, plan, marks, fall))
   }
 
-  yard.heights
-    .filter(height => not plan.any(placed => placed?.height == some(height)))
-    .flat_map(height => open_for(yard, plan, marks, height))
-    .filter(fall => fall.loads_on(cell) > 0)
+  unlaid = yard.heights.filter(height => not plan.any(placed => placed?.height == some(height)))
+  open = unlaid.flat_map(height => open_for(yard, plan, marks, height))
+  prove every fall: Fall {
+    open.has(fall)
+      == (unlaid.has(fall.height) and open_for(yard, plan, marks, fall.height).has(fall))
+  }
+
+  open.filter(fall => fall.loads_on(cell) > 0)
 }
 
 // The pencil never hides the truth from a player who has made no mistake.
