@@ -1,6 +1,12 @@
-import test_tabs { css, wait }
-import ../page { board, chimney, first_yard, open_in, pencil_in, solved_first_yard }
+import json
+import test_tabs { css, open_blank_tab, wait }
+import ../page { chimney, first_yard, open_in, pencil_in, solved_first_yard }
 import ../picture/colors
+import ../rules/draft { Draft }
+import ../rules/fall { all_falls }
+import ../rules/game { Game }
+import ../rules/notebook { Notebook }
+import ../rules/works { Works }
 
 with test_tabs
 
@@ -152,4 +158,37 @@ test "a strike is kept, and isn't drawn, while its placement is impossible" {
   desk.press("p")
   desk.tab.click(chimney(3))
   expect desk.counts() == "11 5" and desk.arrows(colors.bad) == ["east from A1"]
+}
+
+test "with every placement in the largest yard struck and every square noted, play goes on" {
+  set_time_limit(120s)
+  works = Works.numbered(12)
+  var draft = Draft(Game(works.puzzle())), notebook = Notebook {}
+  for height in works.heights() {
+    for fall in all_falls(10, height) { _ = draft.toggle_strike(fall) }
+  }
+
+  expect draft.marks.size == 279
+  for cell in grid.all_cells(10) { _ = draft.turn_note(cell) }
+  notebook.save(works, draft)
+  tab = open_blank_tab()
+  tab.store(:local, "chimneys.notebook", json.encode(notebook))
+  desk = open_in(tab, "12")
+  desk.press("p")
+  desk.tab.click(chimney(3))
+  expect desk.counts() == "0 0 0 0 0 0 0"
+    and desk.finding() == "The 3 has 0 open placements, and 94 struck out."
+
+  // Each fix erases all that stood against its chimney, so that its true placement is open again.
+  for _ in 0..6 { desk.take_hint() }
+  expect desk.tab.count(css(".zero")) == 1
+}
+
+test "random clicks, keys and reloads never break the pencil" {
+  set_time_limit(120s)
+  desk = pencil_in("1")
+  desk.tab.set_frame_rate(2)
+  desk.click("C1")
+  desk.drag("A1", "E1")
+  desk.tab.run_random_steps(60)
 }
