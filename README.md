@@ -63,7 +63,9 @@ And this is how it works.
 
 ## Limits
 
-Undo doesn't outlast a reload or a change of yard, so after either of those a plan that Start over cleared is gone.
+Undo doesn't outlast a reload or a change of yard, so after either of those a plan or marks that Start over cleared are gone.
+
+A tab that's still running a version from before the pencil drops every yard's marks from the save at its next move.
 
 ## What's proved
 
@@ -90,12 +92,20 @@ These hold for every yard and every series of moves. The claims are in site/src/
 - Each reason is on one page before the conclusion, and a page leaves standing just the placements that haven't been ruled out yet. The pages turn one at a time, and a hint fixes nothing until its conclusion (lesson.stet, game.stet).
 - A fixed chimney is always where it really fell, even if it comes from a damaged save. Fixing it lifts just the chimneys that touch its base or whose base it touches, and never one that the player had right (game.stet).
 
+**The pencil** (marks.stet, placements.stet, draft.stet)
+
+- A chimney's list of open placements has exactly those that are possible and that no mark rules out, each once. Its crossed ones are exactly those that are possible and struck. A marker's list has exactly the open placements of unlaid chimneys that would put rubble on it. The functions that make these lists are given the map and the marks, and not the answer.
+- If the laid chimneys are right and no mark rules out a true placement, every chimney's true placement is in its list.
+- Laying or fixing a chimney does to the game just what it would with no marks, and lifting one is refused only if it's fixed. Changing a mark leaves the game as it was. Whether a yard is solved, and what a hint says, are worked out from the game, which holds no marks.
+- Laying or lifting a chimney keeps every mark, and fixing one erases just those that ruled its placement out.
+- A strike can be made just when its placement is possible, and can always be restored. Making or restoring one, or turning a square's note, changes no other mark. The order of the notes, and which squares take one, are only tested.
+
 **Links and saves**
 
 - A yard's code reads back as that yard, so no two share a link or a save. No two days share a seed (works.stet).
-- A game that's saved comes back whole, with the same chimneys fixed. Saving it changes no other yard's record, and a yard is ticked off once a solved game of it has been saved, and from then on (notebook.stet). The proof stops at the record, before it's turned into text.
-- Unfinished has just the fresh yards, and the daily ones but today's, whose records lay one of their chimneys and have no tick. That takes in every such unticked yard that would open with a chimney laid, given that it has the chimneys of its size (notebook.stet).
-- Saving a changed plan makes its record the last, and keeps the others in their order. Saving the same plan moves none (notebook.stet).
+- A game that's saved comes back whole, with the same chimneys fixed and the same marks. Saving it changes no other yard's record, and a yard is ticked off once a solved game of it has been saved, and from then on (notebook.stet). The proof stops at the record, before it's turned into text.
+- Unfinished has just the fresh yards, and the daily ones but today's, whose records lay one of their chimneys or hold a mark, and have no tick. That takes in every such unticked yard that would open with a chimney laid or a mark, given that it has the chimneys of its size (notebook.stet).
+- Saving a changed plan or changed marks makes that record the last, and keeps the others in their order. Saving the same plan and marks moves none (notebook.stet).
 - A save that can be read whole is taken as it is. Of the records that are found in a damaged one, each that's sound and has its code to itself is kept, whatever the others hold (notebook.stet). Finding them is only tested.
 - A save lays a chimney only where it says that it lies, and fixes it only if it says that too (game.stet). That it can't pick the true place from several is only tested. The compiler checks that nothing else on the page makes a game in the way that a save does (app.stet). A save isn't asked to show that a hint was read, so someone who has a chimney in its true place can mark it fixed by hand.
 
@@ -108,10 +118,12 @@ That asking for a hint always ends, and without a panic, also relies on some of 
 - That the generator finishes, and that the numbered yards can be solved. The generator tries again until it has a yard that can be, which can hold the page still for about a second on a large one.
 - That a save survives being turned into text, that one from the first version still opens, and that each kind of move is saved at once and reaches other tabs.
 - That the records of a damaged save are found, which is tried with a slip at every place in a record and a cut at every place in a save. So are the two notices, and that the damaged text is kept aside.
-- That a yard has the chimneys of its size, that each tile's count is right, that Unfinished runs from the last record to the first, and that 300 entries can be got past on a phone. A count goes by the record alone, so it includes a fall that was put on a shed by editing the save, though the yard opens without that.
-- All the other sentences: a hint's headings, its counts, the placement that a reason names, and the messages about moves. So is a square's name, such as C4, which the proofs take as given.
+- That a yard has the chimneys of its size, that each tile's count is right, that Unfinished runs from the last record to the first, and that 300 entries can be got past on a phone. A count goes by the record alone, so it includes a fall or a mark that was put on a shed by editing the save, though the yard opens without that.
+- All the other sentences: a hint's headings, its counts, the placement that a reason names, the messages about moves and marks, and when they add "You had ruled that out." So is a square's name, such as C4, which the proofs take as given.
 - That the page waits for a press before it turns a hint's page.
 - Everything that's drawn or handled: the markers' colors, the bricks, the arrows, the finale, dragging, touch, keys, undo and the address. The page tests read the canvas's pixels back. They can't read the digits drawn there, such as a marker's "+2".
+- That the page counts and draws the pencil's lists, that it lays and lifts nothing while the pencil is on, and that the pencil works by touch alone and by the keyboard alone. The lists are also compared with a slow model.
+- That the whole map, the rack, Pencil, Undo and Hint show together in a window of 360 by 640, with and without a touch screen.
 - That the whole map stays in the window through a hint and the finale, in nine shapes of window. In one that's under 560 pixels wide and under 544 tall, there's no room for that, and the map scrolls with the page.
 - When the rumble plays. Nobody has listened to it, or tried the page with a screen reader.
 
@@ -119,9 +131,9 @@ That asking for a hint always ends, and without a panic, also relies on some of 
 
 | In site/src | |
 |-|-|
-| rules/ | The puzzle, the solver, the generator, what's saved and the page's sentences, with no vars or views |
-| state/ | The open yard, the move in hand, the open hint, the finale's clock and the saves |
+| rules/ | The puzzle, the solver, the generator, the marks, what's saved and the page's sentences, with no vars or views |
+| state/ | The open yard, the move in hand, the pencil, the open hint, the finale's clock and the saves |
 | picture/ | What's drawn on the canvas, from plain values |
 | views/, app.stet | The markup |
 
-It uses Stet's look, icons, dialog, tooltips, shortcuts and extra/undo. It leaves out toasts, since a message here is about the latest move and belongs in one place beside the map.
+It uses Stet's look, icons, dialog, tooltips, shortcuts, list_keys and extra/undo. It leaves out toasts, since a message here is about the latest move and belongs in one place beside the map.
