@@ -5,7 +5,7 @@ A logic puzzle on a canvas. A cleared brickworks is mapped as a grid of sheds an
 - **Lay a chimney** by dragging from its base to its tip, or by choosing one and then the other with a click, a tap, or the arrow keys and Enter. The distance picks the chimney. Choose its base again to lift it.
 - **A marker** turns green when the rubble on it is exact, and red when there's too much.
 - **A hint** draws all of one chimney's placements as arrows, and rules them out a page at a time. Point at a red arrow, or step through them, to see why it fails. On the page about sheds and the map's edge, the red arrows are faint, except the one being explained.
-- **The pencil** counts and draws the placements that are still open, for a chimney or a marker. With it, strike a placement out, or note that a square has no base, no rubble or neither.
+- **The pencil** counts and draws the placements that are still open, for a chimney or a marker. With it, strike a placement out, or note that a square has no base, no rubble or neither. Study a chimney to get a hint about that one.
 - **The finale** is a model of the yard. Turn it by dragging, or with the left and right arrow keys.
 - **There are** twelve numbered yards, a daily one, and endless fresh ones in three sizes. The address names the yard, so it can be shared. Plans are saved in the browser.
 - **An unfinished yard** has a chimney laid or a pencil mark, and has never been solved. Its tile in Yards counts both. Fresh ones, and daily ones other than today's, are listed at the top, under Unfinished.
@@ -16,6 +16,10 @@ It's written in Stet, whose pages are experimental. It has been tried only in Ch
     stet prove --thorough             # proves the claims
     stet test --thorough --scripts    # runs the tests, some of them in Chromium
     stet release                      # writes the site to site/dist
+
+## An open question
+
+What should Hint do when the studied chimney can't be pinned down yet? A yard promises that some chimney can always be deduced, and not that each can. On an empty map, 29 of the numbered yards' 51 chimneys have several placements that no kind of page rules out. In yard 11 those are the 3, the 4 and the 5. To fix one would break rule 5, so for now the player gets the usual hint, which says so from its first page. The other choice is a hint that stays on the studied chimney, rules out what it can, and ends with no fix.
 
 ## The rules
 
@@ -60,6 +64,20 @@ And this is how it works.
 - Laying a chimney against a mark keeps the mark, and the message ends with "You had ruled that out." So does a hint's conclusion, and fixing the chimney then erases just the marks that ruled it out. An "empty" note is erased whole.
 - Each change of a mark is a move, which is saved and can be undone. Start over clears the marks too.
 - P closes a hint, as Undo does, and does nothing in the finale.
+
+### A hint about the studied chimney
+
+These must always hold.
+
+- With no chimney studied, the hint is *the usual one*. That's about the chimney with the fewest possible placements, of those that can be pinned down from the ones that the player has right.
+- Opening a hint, reading it and closing it changes neither the plan nor the marks.
+
+And this is how it works.
+
+- While a chimney is studied, Hint and H give an ordinary hint about that one, whether it's off the map or laid in a wrong place. A study that began with a strike counts too. It's the study that picks the chimney, and never the mark.
+- If the studied chimney already lies in its true place, laid or fixed, the hint is the usual one. So it is while a marker is studied, and with the pencil off.
+- If a hint can't yet rule out all the studied chimney's other placements, rule 5 wins, and the hint is the usual one. Every page then says why it's about another chimney, so that the player can close it before it gives that one away.
+- The study goes on after "Fix it there" and after the hint's close button. Escape closes the hint and ends the study too.
 
 ## Limits
 
