@@ -1,9 +1,11 @@
 // A puzzle and the player's plan for it. No move can put the plan outside the rules.
-import ./deduction { Deduction, next_deduction }
-import ./fall { Fall }
+import ./deduction { Deduction, deduce, next_deduction }
+import ./fall { Fall, Height }
 import ./flaw { completes }
 import ./grid { Cell }
+import ./inquiry { Inquiry }
 import ./lesson { Lesson }
+import ./progress { is_deducible }
 import ./puzzle { Puzzle }
 import ./yard { Measure, Plan, Standing, is_answer, rubble_on, standing_of }
 
@@ -243,7 +245,8 @@ pub proof fn green_markers_mean_solved(game: Game) {
 }
 
 // Starts a hint about a chimney that isn't yet right. Its argument builds on those that are.
-pub fn Game.hint(self) -> Lesson? {
+// It's about the studied chimney if that one can be pinned down, which isn't so of every chimney.
+pub fn Game.hint(self, studied: Height? = none) -> Lesson? {
   claim (result is none) == @is_solved()
   claim never panics
   claim terminates
@@ -258,12 +261,37 @@ pub fn Game.hint(self) -> Lesson? {
       })
   }
 
+  // The hint is about the studied chimney whenever each of its other placements has a flaw.
+  claim every chimney, fall in @puzzle.answer {
+    if studied == some(fall.height) and is_deducible(@puzzle.yard, @right_plan(), chimney, fall) {
+      result is some(lesson) and lesson.deduction.chimney == chimney
+    }
+  }
+
+  // Otherwise studying makes no difference, as when that chimney is already right.
+  claim if result is some(lesson) {
+    found = lesson.deduction
+    studied == some(found.fall.height) or next_deduction(@puzzle.yard, found.known) == some(found)
+  }
+
+  right = @right_plan()
+  if studied is some(height)
+      and @puzzle.yard.heights.find(height) is some(chimney)
+      and deduce(Inquiry(@puzzle.yard, right), chimney) is some(found) {
+    return Lesson(found)
+  }
+
+  Lesson(try next_deduction(@puzzle.yard, right))
+}
+
+// The plan without the chimneys that are in a wrong place.
+fn Game.right_plan(self) -> Plan {
   var right = @puzzle.yard.empty_plan()
   for i, fall in @puzzle.answer {
     if @plan[i] == some(fall) { right[i] = fall }
   }
 
-  Lesson(try next_deduction(@puzzle.yard, right))
+  right
 }
 
 // Whether a deduction is about this yard, and takes nothing for granted that isn't true.

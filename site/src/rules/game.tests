@@ -108,6 +108,39 @@ test "hints finish the game from any plan" (moves: List<(u8, u8)>) {
   expect game.is_solved() and game.hint() is none
 }
 
+// The height that a hint is about, for each chimney that might be studied.
+fn answers_to_study(game: Game) -> List<Int> {
+  game.puzzle.yard.heights.map(
+    height => Int(game.hint(studied: height)?.deduction.fall.height else panic("there's no hint"))
+  )
+}
+
+test "a hint is about the studied chimney, unless that's right or can't be pinned down yet" {
+  var game = Game(works.Works.numbered(11).puzzle())
+  expect answers_to_study(game) == [8, 8, 8, 6, 7, 8]
+  game.place(fall_of(6, "G1", :south))
+  expect game.hint(studied: 6) == game.hint() and game.hint(studied: 9) == game.hint()
+}
+
+test "studying one chimney and taking every hint solves a yard, and fixes that one when it can" {
+  set_time_limit(120s)
+  puzzle = works.Works.numbered(each(1..=12)).puzzle()
+  for chimney, height in puzzle.yard.heights {
+    var game = Game(puzzle)
+    for _ in puzzle.answer {
+      inquiry = Inquiry(puzzle.yard, game.plan)
+      is_pinned = game.plan[chimney] is none
+        and inquiry.options[chimney].count(it => inquiry.flaw_in(chimney, it) is none) == 1
+      var lesson = game.hint(studied: height) else panic("there's no hint")
+      expect if is_pinned { lesson.deduction.chimney == chimney } else { game.hint() == lesson }
+      while not lesson.is_concluded() { lesson.go_on() }
+      expect game.fix(lesson)
+    }
+
+    expect game.is_solved() and game.hint(studied: height) is none
+  }
+}
+
 test "a saved game comes back, without whatever breaks a rule or is fixed in the wrong place" {
   (long, wrong) = (crossing_answer()[1], fall_of(3, "D5", :west))
   game = Game.resume(crossing_puzzle(), [long, wrong, fall_of(3, "B1", :south)], [long, wrong])
