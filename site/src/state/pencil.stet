@@ -3,7 +3,7 @@ import widgets/list_keys
 import ../picture/arrows
 import ../picture/heights
 import ../picture/space { Point }
-import ../rules/fall { Fall }
+import ../rules/fall { Fall, Height }
 import ../rules/gesture { Aim }
 import ../rules/grid { Cell }
 import ../rules/placements { Subject, open_for, reaching, struck_for }
@@ -14,6 +14,8 @@ pub var is_on = false
 
 // What's being studied, which is nothing while the pencil is off.
 pub var subject: Subject? = none
+
+pub live studied_height: Height? = if @subject is some(:chimney(height)) { height } else { none }
 
 var pointed_at: Fall? = none
 

@@ -4,6 +4,7 @@ import ../picture/space { Point }
 import ../rules/deduction { Failure }
 import ../rules/lesson { Lesson }
 import ../rules/reasons
+import ./pencil
 import ./play
 
 pub var lesson: Lesson? = none
@@ -20,7 +21,7 @@ pub live spotlit: Failure? = @failures.get(@spotlight)
 
 pub fn open() {
   if @lesson is not none { return }
-  @lesson = play.game.hint()
+  @lesson = play.game.hint(studied: pencil.studied_height)
   @spotlight = 0
 }
 
