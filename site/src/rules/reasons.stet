@@ -1,6 +1,6 @@
 // What a hint says.
 import ./deduction { Deduction, Failure }
-import ./fall { Fall }
+import ./fall { Fall, Height }
 import ./flaw { is_option, is_true }
 import ./game { Game }
 import ./grid { Cell }
@@ -117,6 +117,16 @@ pub fn culprit(failure: Failure) -> Cell? {
     :stands_on(measure) | :overloads(measure) | :starves(measure, _) => measure.cell
     :leaves_map | :crowds_out(_) => none
   }
+}
+
+// Says why a hint isn't about the studied chimney, unless the player already has that one right.
+pub fn detour(found: Deduction, studied: Height?) -> Text? {
+  height = try studied
+  if height == found.fall.height or found.known.any(placed => placed?.height == some(height)) {
+    return none
+  }
+
+  "A hint can’t pin the {height} down until you have more chimneys right, so this one is about the {found.fall.height}."
 }
 
 // Says which of the player's chimneys the hint relies on, and which it leaves off the map.

@@ -57,6 +57,7 @@ test "with a marker studied, the hint is the usual one" {
   expect desk.message().starts_with("Studying A3.")
   desk.read_hint()
   expect shown(desk, ".argument") == "Only one placement is left. The 7 fell west from H3."
+  expect shown(desk, ".detour") == ""
 }
 
 test "a study that began with a strike counts, and one Undo takes back the fix and what it erased" {
@@ -98,6 +99,7 @@ test "a hint builds on a studied chimney that's right" {
   desk.tab.click("Hint")
   expect shown(desk, ".hint h3") == "Where did the 3 fall?"
   expect shown(desk, ".footing") == "The hint builds on the 4, which you have right."
+  expect shown(desk, ".detour") == ""
   expect read_on(desk) == "100 −80 −5 −6 −3 −5 1"
 }
 
@@ -113,6 +115,35 @@ test "a hint about the studied chimney builds on those that are right" {
   expect shown(desk, ".footing") == "The hint builds on the 7 and the 8, which you have right."
   expect read_on(desk) == "400 −316 −16 −22 −34 −4 −7 1"
   expect shown(desk, ".argument") == "Only one placement is left. The 6 fell north from F10."
+}
+
+test "a hint that can't pin the studied chimney down yet says so on each page, and a later one can" {
+  desk = pencil_in("3")
+  desk.tab.click(chimney(3))
+  desk.tab.click("Hint")
+  why =
+    "A hint can’t pin the 3 down until you have more chimneys right, so this one is about the 5."
+  expect shown(desk, ".hint h3") == "Where did the 5 fall?"
+  while desk.tab.is_visible("Rule them out") {
+    expect shown(desk, ".detour") == why
+    desk.tab.click("Rule them out")
+  }
+
+  expect shown(desk, ".detour") == why
+  desk.tab.click("Fix it there")
+  expect is_studied(desk, 3)
+  desk.tab.click("Hint")
+  expect shown(desk, ".hint h3") == "Where did the 3 fall?" and shown(desk, ".detour") == ""
+}
+
+test "a studied chimney that's laid in a wrong place may not be pinned down either" {
+  desk = pencil_in("11")
+  lay(desk, "A2", "F2")
+  desk.tab.click(chimney(5))
+  desk.tab.click("Hint")
+  expect shown(desk, ".detour")
+    == "A hint can’t pin the 5 down until you have more chimneys right, so this one is about the 8."
+  expect shown(desk, ".footing") == "The hint sets aside the 5, which you don’t have right yet."
 }
 
 test "Escape closes a hint and ends the study too" {

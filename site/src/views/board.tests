@@ -82,6 +82,20 @@ test "on a small phone, the whole map, the rack and the buttons show together" {
   expect not desk.tab.overflows_horizontally(css("html"))
 }
 
+test "on a phone, a hint shows why it isn't about the studied chimney along with its page" {
+  set_time_limit(120s)
+  window = each((360, 560), (360, 640), (390, 664), (568, 320), (844, 340))
+  desk = open_in(phone(each(false, true)), "3")
+  desk.tab.resize(window.0, window.1)
+  desk.tab.click("Pencil")
+  desk.tab.click(chimney(3))
+  desk.tab.click("Hint")
+  while desk.tab.is_visible("Rule them out") {
+    expect_in_sight(desk, window, [css(".detour"), css(".spotlight"), "Rule them out"])
+    desk.tab.click("Rule them out")
+  }
+}
+
 test "the five buttons fit their row in a narrow window" {
   (width, height) = each((320, 568), (568, 320), (1280, 800))
   desk = open_in(phone(true), "12")

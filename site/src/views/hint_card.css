@@ -10,12 +10,19 @@
 header, .spotlight div, .ledger div { display: flex; align-items: center; justify-content: space-between }
 h3 { margin: 0; font-size: 1.05rem }
 
+.detour { padding-left: 0.6rem; border-left: 4px solid var(--pencil); font-size: 0.85rem; line-height: 1.3 }
+
 /* The pages are all one height, so that the button that turns them stays under the pointer. */
 .reasoning { display: grid; align-content: space-between; gap: 0.5rem; min-height: 10.5rem }
 .argument { font-size: 1rem; line-height: 1.35 }
 
 /* When the page scrolls to that button, the reasoning above it comes too. */
 .primary { scroll-margin-top: 14rem }
+
+/* Beside the map the card may be narrow, and then a detour's note needs more room than that. */
+@media (orientation: landscape) {
+  .detour ~ .tools .primary { scroll-margin-top: 16.5rem }
+}
 
 .spotlight { padding: 0.5rem 0.6rem 0.2rem; border-radius: 8px; background: var(--destructive-soft) }
 .spotlight p { min-height: 2lh }

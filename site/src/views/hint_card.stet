@@ -3,11 +3,13 @@ import icons { Icon }
 import ../rules/lesson { Lesson, topic_of }
 import ../rules/reasons
 import ../rules/words
+import ../state/pencil
 import ../state/play
 import ../state/tutor
 
 pub view HintCard(lesson: Lesson) {
   live footing = reasons.footing(lesson.deduction, play.game)
+  live detour = reasons.detour(lesson.deduction, pencil.studied_height)
 
   <section class="hint" aria-label="Hint">
     <header>
@@ -16,6 +18,7 @@ pub view HintCard(lesson: Lesson) {
         <Icon name={icons.x}/>
       </button>
     </header>
+    if @detour is some(why) { <p class="detour" role="status">{why}</p> }
     <div class="reasoning" aria-live="polite">
       <p class="argument">{argument(lesson)}</p>
       <Spotlight lesson={lesson}/>
