@@ -33,6 +33,7 @@ test "How to play covers the pencil, its key and its notes" {
   for topic in [
     "Think with the pencil.",
     "Study a chimney",
+    "Ask about a chimney by studying it and then pressing Hint.",
     "Strike a placement out",
     "Note a square",
   ] {

@@ -80,6 +80,10 @@ pub view Controls(on.close) {
       " by choosing it in the rack, to see those placements as arrows. With no chimney studied, choose a marker to see what could still reach it. Point at an arrow, or step through them, to see its fall. To stop, choose the same thing again or press Escape."
     </p>
     <p>
+      <b>"Ask about a chimney"</b>
+      " by studying it and then pressing Hint. If it can’t be pinned down until you have more chimneys right, the hint says so, and is about one that can."
+    </p>
+    <p>
       <b>"Strike a placement out"</b>
       " by dragging the pencil from its base to its tip, or while a chimney is studied, by choosing one and then the other. Do the same to restore it."
     </p>
