@@ -69,7 +69,7 @@ And this is how it works.
 
 These must always hold.
 
-- With no chimney studied, the hint is *the usual one*. That's about the chimney with the fewest possible placements, of those that can be pinned down from the ones that the player has right.
+- With no chimney studied, the hint is *the usual one*. Going by just the chimneys that the player has right, that's about the one with the fewest possible placements, of those that can be pinned down.
 - Opening a hint, reading it and closing it changes neither the plan nor the marks.
 
 And this is how it works.
@@ -105,6 +105,7 @@ These hold for every yard and every series of moves. The claims are in site/src/
 **Hints**
 
 - A game that isn't solved always has a hint, in whatever order its chimneys were found. The hint builds on just those that the player has right (game.stet, progress.stet).
+- A hint that's asked about a chimney is about that one whenever the player doesn't have it right and, given those that are right, each of its other placements fails for one of a hint's reasons. Any other hint is the solver's next deduction from the chimneys that are right, whatever was asked (game.stet). Which chimney the solver takes first is only tested.
 - A hint has one reason for each other placement of its chimney, from every square in every direction. Given the chimneys that it builds on, none of those placements is part of any answer (deduction.stet).
 - Each reason is true as it's worded, with the right shed, marker, chimney and numbers (flaw.stet, inquiry.stet, reasons.stet). The proof covers the words after "If it fell north from C4,". In them, "could" and "nowhere" count only falls that spoil no marker.
 - Each reason is on one page before the conclusion, and a page leaves standing just the placements that haven't been ruled out yet. The pages turn one at a time, and a hint fixes nothing until its conclusion (lesson.stet, game.stet).
@@ -114,7 +115,7 @@ These hold for every yard and every series of moves. The claims are in site/src/
 
 - A chimney's list of open placements has exactly those that are possible and that no mark rules out, each once. Its crossed ones are exactly those that are possible and struck. A marker's list has exactly the open placements of unlaid chimneys that would put rubble on it. The functions that make these lists are given the map and the marks, and not the answer.
 - If the laid chimneys are right and no mark rules out a true placement, every chimney's true placement is in its list.
-- Laying or fixing a chimney does to the game just what it would with no marks, and lifting one is refused only if it's fixed. Changing a mark leaves the game as it was. Whether a yard is solved, and what a hint says, are worked out from the game, which holds no marks.
+- Laying or fixing a chimney does to the game just what it would with no marks, and lifting one is refused only if it's fixed. Changing a mark leaves the game as it was. Whether a yard is solved is worked out from the game, which holds no marks, and a hint from that and the studied chimney's height.
 - Laying or lifting a chimney keeps every mark, and fixing one erases just those that ruled its placement out.
 - A strike can be made just when its placement is possible, and can always be restored. Making or restoring one, or turning a square's note, changes no other mark. The order of the notes, and which squares take one, are only tested.
 
@@ -139,6 +140,7 @@ That asking for a hint always ends, and without a panic, also relies on some of 
 - That a yard has the chimneys of its size, that each tile's count is right, that Unfinished runs from the last record to the first, and that 300 entries can be got past on a phone. A count goes by the record alone, so it includes a fall or a mark that was put on a shed by editing the save, though the yard opens without that.
 - All the other sentences: a hint's headings, its counts, the placement that a reason names, the messages about moves and marks, and when they add "You had ruled that out." So is a square's name, such as C4, which the proofs take as given.
 - That the page waits for a press before it turns a hint's page.
+- That the page asks about the studied chimney, says so when the hint can't be about it, and goes on with the study afterward. So is that opening, reading and closing a hint leaves the plan and the marks alone.
 - Everything that's drawn or handled: the markers' colors, the bricks, the arrows, the finale, dragging, touch, keys, undo and the address. The page tests read the canvas's pixels back. They can't read the digits drawn there, such as a marker's "+2".
 - That the page counts and draws the pencil's lists, that it lays and lifts nothing while the pencil is on, and that the pencil works by touch alone and by the keyboard alone. The lists are also compared with a slow model.
 - That the whole map, the rack, Pencil, Undo and Hint show together in a window of 360 by 640, with and without a touch screen.
