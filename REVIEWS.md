@@ -1,0 +1,45 @@
+# Reviews
+
+## 2027-01-09, of b707f99
+
+Two bugs, both in saving. Each needs the browser's storage to fail or be damaged first. I found none in the puzzle, the hints or the pencil.
+
+### What I tried
+
+All of it was on the built page, in Chromium.
+
+- 1,080 random steps in the twelve numbered yards, against a separate model of the rules: laying, strikes, notes, hints, Undo, Start over and reloads. The answers, saved plans, markers and pencil counts all agreed. So did the chimney and conclusion of 186 hints, 35 of which couldn't be about the studied chimney.
+- 550 fresh yards, of which the slowest opened in under 0.2 seconds, and 21 odd links.
+- Hints by touch in 19 sizes of window, double clicks, a held Enter, and shortcuts under a dialog.
+- Two tabs, Back to a page after another tab had moved, full storage, and a dozen kinds of damaged save.
+
+### Bugs
+
+**1. After one failed save, a move in another tab stops the first tab from saving, even once there's room.**
+
+- Input:
+  1. In yard 11, drag G1 to G7.
+  2. Fill the site's localStorage with other keys, and drag I3 to B3. The page rightly says "Your changes couldn't be saved on this device." Dismiss that.
+  3. Remove the other keys.
+  4. In a second tab, open yard 3, note A1 with the pencil, and close that tab.
+  5. In the first tab, drag C9 to C1. Then choose yard 1 in Yards, and solve it with B2 to B5 and E4 to A4. Reload.
+- Right: yard 11 has three chimneys, and yard 1 is solved and ticked. There was room for every move of step 5, and README.md says that each kind of move is saved at once. Without step 4, the next move does save all three chimneys.
+- Seen: nothing from step 5 was saved, and no notice appeared during it. Yards showed yard 1 as "Solved". After the reload, yard 1 was empty, and the save had no record of it and just one chimney for yard 11.
+
+**2. One wrong letter in a save's field name loses plans and ticks, and the page doesn't say so.**
+
+- Input: solve yard 1, and drag G1 to G7 in yard 11. From a second tab, change `"records"` to `"recorts"` in `chimneys.notebook`. Open yard 1, and then drag I3 to B3 in yard 11.
+- Right: by README.md, damage around the records costs no yard that can still be read. If none can be, the page says so, and an open tab keeps its plans. Either way, the first move copies the text to `chimneys.notebook.unread`. Dropping the closing quote of `"records"` in place of that letter does keep both yards, and makes the copy.
+- Seen: the open tab's map emptied at once, and yard 1 opened empty and unticked, with no notice in either. The move left a save with only the 7 in yard 11. There was no `chimneys.notebook.unread`, though a `chimneys.notebook.replaced` appeared, which README.md doesn't mention.
+- Likewise, `"fals"` for `"falls"` empties one yard, and `"was_solvd"` unticks one, with no notice and no `.unread` copy.
+
+### For the owner to decide
+
+- **Hint is often not about the studied chimney.** README.md's open question stands, and my model also gets 29 of 51. In yard 11, study the 5 and press Hint: it's about the 8, which is what the ticket complained of, though the page now warns of it.
+- **On a phone, that warning hides the way out.** At 390 by 664 and 360 by 640, such a hint opens with its title and close button under the map. "Rule them out" is in sight, and closing takes a scroll.
+- **A double click on a hint's last "Rule them out" fixes the chimney,** since "Fix it there" takes that button's place. The conclusion goes by unread.
+- **The finale has no Undo button.** So by touch, a fix that solves the yard can't be taken back alone. Start over and then Undo returns to the finale.
+- **Start over can be final.** A reload loses the cleared plan, as README.md says. Any move in a second tab on that yard also disables Undo, which it doesn't say.
+- **A fresh yard that's solved and then begun again isn't in Yards,** so its new plan can only be found by its link.
+- **At 320 by 454, the map is out of sight on every page of a hint.** README.md allows that in so small a window, but the hint's arrows are on the map.
+- **README.md's limit about older tabs may be out of date.** I built 8611e08, from before the pencil, with today's toolchain. Once a current tab had saved marks, the old tab said that its own moves couldn't be saved, and the marks stayed. I couldn't try a build from an older toolchain.
