@@ -11,7 +11,7 @@ All of it was on the built page, in Chromium.
 - 1,080 random steps in the twelve numbered yards, against a separate model of the rules: laying, strikes, notes, hints, Undo, Start over and reloads. The answers, saved plans, markers and pencil counts all agreed. So did the chimney and conclusion of 186 hints, 35 of which couldn't be about the studied chimney.
 - 550 fresh yards, of which the slowest opened in under 0.2 seconds, and 21 odd links.
 - Hints by touch in 19 sizes of window, double clicks, a held Enter, and shortcuts under a dialog.
-- Two tabs, Back to a page after another tab had moved, full storage, and a dozen kinds of damaged save.
+- Two tabs, Back to a page after another tab had moved, full storage, and 11 kinds of damaged save.
 
 ### Bugs
 
