@@ -105,28 +105,30 @@ These hold for every yard and every series of moves. The claims are in site/src/
 **Hints**
 
 - A game that isn't solved always has a hint, in whatever order its chimneys were found. The hint builds on just those that the player has right (game.stet, progress.stet).
-- A hint that's asked about a chimney is about that one whenever the player doesn't have it right and, given those that are right, each of its other placements fails for one of a hint's reasons. Any other hint is the solver's next deduction from the chimneys that are right, whatever was asked (game.stet). Which chimney the solver takes first is only tested.
+- A hint is about the studied chimney whenever that isn't yet right and can be pinned down. That means that, given the chimneys that are right, a hint has a reason against each of its other placements. Otherwise the hint is the usual one (game.stet). Which chimney the usual hint picks is only tested.
 - A hint has one reason for each other placement of its chimney, from every square in every direction. Given the chimneys that it builds on, none of those placements is part of any answer (deduction.stet).
 - Each reason is true as it's worded, with the right shed, marker, chimney and numbers (flaw.stet, inquiry.stet, reasons.stet). The proof covers the words after "If it fell north from C4,". In them, "could" and "nowhere" count only falls that spoil no marker.
-- Each reason is on one page before the conclusion, and a page leaves standing just the placements that haven't been ruled out yet. The pages turn one at a time, and a hint fixes nothing until its conclusion (lesson.stet, game.stet).
+- Each reason is on one page before the conclusion, and a page leaves standing just the placements that haven't been ruled out yet. The pages turn one at a time, and a hint fixes nothing until its conclusion (lesson.stet, game.stet). That a reason is on the page whose heading fits it is only tested.
 - A fixed chimney is always where it really fell, even if it comes from a damaged save. Fixing it lifts just the chimneys that touch its base or whose base it touches, and never one that the player had right (game.stet).
 
 **The pencil** (marks.stet, placements.stet, draft.stet)
 
 - A chimney's list of open placements has exactly those that are possible and that no mark rules out, each once. Its crossed ones are exactly those that are possible and struck. A marker's list has exactly the open placements of unlaid chimneys that would put rubble on it. The functions that make these lists are given the map and the marks, and not the answer.
 - If the laid chimneys are right and no mark rules out a true placement, every chimney's true placement is in its list.
-- Laying or fixing a chimney does to the game just what it would with no marks, and lifting one is refused only if it's fixed. Changing a mark leaves the game as it was. Whether a yard is solved is worked out from the game, which holds no marks, and a hint from that and the studied chimney's height.
+- Marks never change what laying or fixing a chimney does, and never stop one from being lifted. Changing a mark moves no chimney. The functions that give a hint and say whether a yard is solved aren't given the marks.
 - Laying or lifting a chimney keeps every mark, and fixing one erases just those that ruled its placement out.
-- A strike can be made just when its placement is possible, and can always be restored. Making or restoring one, or turning a square's note, changes no other mark. The order of the notes, and which squares take one, are only tested.
+- A strike can be made just when its placement is possible, and can always be restored. Making or restoring one changes no other mark. That turning a note leaves the other marks alone is only tested, as are the order of the notes and which squares take one.
 
 **Links and saves**
 
+These are about the records that the page keeps in memory, one for each yard. Writing them to the browser, reading them back and sharing them between tabs are only tested, and REVIEWS.md has two ways in which that loses plans and ticks.
+
 - A yard's code reads back as that yard, so no two share a link or a save. No two days share a seed (works.stet).
-- A game that's saved comes back whole, with the same chimneys fixed and the same marks. Saving it changes no other yard's record, and a yard is ticked off once a solved game of it has been saved, and from then on (notebook.stet). The proof stops at the record, before it's turned into text.
-- Unfinished has just the fresh yards, and the daily ones but today's, whose records lay one of their chimneys or hold a mark, and have no tick. That takes in every such unticked yard that would open with a chimney laid or a mark, given that it has the chimneys of its size (notebook.stet).
+- A game that's saved comes back whole, with the same chimneys fixed and the same marks. Saving it changes no other yard's record, and a yard is ticked off once a solved game of it has been saved, and from then on (notebook.stet).
+- Unfinished misses no fresh or daily yard that has no tick and would open with a chimney laid or a mark, apart from today's. It never lists today's or a numbered one (notebook.stet). That it leaves out solved and empty yards is only tested, and so is that a yard has the chimneys of its size, which the proof relies on.
 - Saving a changed plan or changed marks makes that record the last, and keeps the others in their order. Saving the same plan and marks moves none (notebook.stet).
-- A save that can be read whole is taken as it is. Of the records that are found in a damaged one, each that's sound and has its code to itself is kept, whatever the others hold (notebook.stet). Finding them is only tested.
-- A save lays a chimney only where it says that it lies, and fixes it only if it says that too (game.stet). That it can't pick the true place from several is only tested. The compiler checks that nothing else on the page makes a game in the way that a save does (app.stet). A save isn't asked to show that a hint was read, so someone who has a chimney in its true place can mark it fixed by hand.
+- A save that can be read whole is taken as it is, even if damage has changed what it says. When a damaged one is pieced together, each sound record is kept unless another has the same code (notebook.stet). That the page notices the damage, finds the records and opens them is only tested.
+- A save lays a chimney only where it says that it lies, and fixes it only if it says that too (game.stet). If it gives a chimney several places, that the page doesn't pick out the true one is only tested. The page fixes a chimney in this way only when it loads a save (app.stet). A save needn't show that a hint was read, so someone who has a chimney in its true place can mark it fixed by editing the save.
 
 That asking for a hint always ends, and without a panic, also relies on some of Stet's own library, which isn't proved.
 
