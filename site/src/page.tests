@@ -4,7 +4,7 @@ import ./picture/colors { Color }
 import ./rules/fall { Height }
 import ./rules/grid { Heading, Side }
 import ./rules/samples { cell }
-import ./rules/works { from_code }
+import ./rules/works { LevelNumber, Works, from_code }
 
 pub fn board() -> Text { css("#board") }
 
@@ -177,4 +177,12 @@ pub fn Desk.step_through(self) -> List<Text> {
   }
 
   names
+}
+
+// Goes to a numbered yard by its tile. Following a link would load the page afresh.
+pub fn choose_in(tab: BrowserTab, number: LevelNumber) -> Desk {
+  works = Works.numbered(number)
+  tab.click("Yards")
+  tab.click(css(".tile[aria-label^='{works.title()}']"))
+  Desk { tab, side: works.puzzle().yard.side }
 }

@@ -1,7 +1,7 @@
 import json
 import random
 import test_tabs { BrowserTab, css, open_blank_tab, open_tab, wait }
-import ../page { Desk, first_yard, open_in, solved_first_yard }
+import ../page { Desk, choose_in, first_yard, open_in, pencil_in, solved_first_yard }
 import ../rules/draft { Draft }
 import ../rules/game { Game }
 import ../rules/notebook { Notebook }
@@ -349,4 +349,46 @@ test "whatever is written over part of a record, the other yards keep their plan
   tab.click("Undo")
   expect open_in(tab, "1").rack() == ["3E3←", "4E4←"] and notices(first).is_empty()
   expect tiles(tab) == sound_tiles
+}
+
+const failure_notice = "Your changes couldn't be saved on this device."
+
+test "once there's room, the next move saves what couldn't be, and keeps another tab's yard" {
+  set_time_limit(120s)
+  eleventh = open_in(open_blank_tab(), "11")
+  tab = eleventh.tab
+  eleventh.drag("G1", "G7")
+  tab.set_storage_full(true)
+  eleventh.drag("I3", "B3")
+  expect tab.is_visible(failure_notice)
+  tab.click("Dismiss")
+  tab.set_storage_full(false)
+  third = pencil_in("3")
+  third.click("A1")
+  third.tab.close()
+  eleventh.drag("C9", "C1")
+  first = choose_in(tab, 1)
+  first.drag("B2", "B5")
+  first.drag("E4", "A4")
+  expect not tab.is_visible(failure_notice)
+  tab.reload()
+  expect tab.is_visible("Next yard") and tiles(tab).has("1. Potter’s Corner Solved")
+  expect open_in(tab, "11").rack() == ["3", "4", "5", "6G1↓", "7I3←", "8C9↑"]
+  expect open_in(tab, "3").note("A1") == "no base"
+}
+
+test "the notice comes back if saving fails again" {
+  (desk, other) = (first_yard(), open_in(open_blank_tab(), "2"))
+  for _ in 0..2 {
+    desk.tab.set_storage_full(true)
+    desk.drag("E4", "A4")
+    expect desk.tab.is_visible(failure_notice)
+    desk.tab.click("Dismiss")
+    desk.tab.set_storage_full(false)
+    other.drag("A6", "A1")
+    other.click("A6")
+    desk.drag("E3", "B3")
+    desk.tab.click("Start over")
+    expect not desk.tab.is_visible(failure_notice)
+  }
 }
