@@ -39,7 +39,9 @@ The brief leaves some things open, and they were decided like this.
 - When a hint says that another chimney would have nowhere to fall, or that a marker could get only so much, it counts just the allowed falls that spoil no marker, and its page says so. A fall spoils a marker by putting too much on it, or by standing on its rubble.
 - A link or a save holds only a yard's code, so a code has to open the same yard for good. A new generator needs new codes.
 - Two tabs on one yard share its plan and its marks. If both move at the same instant, the later plan wins.
-- Under Unfinished, the yard whose plan or marks changed last comes first. Opening a yard doesn't move it, and nor does laying a chimney where it already lies. The order is that of the save's records, so no clock can upset it, and yards that haven't changed since an older version saved them come last.
+- While there's room, every move is saved, whatever failed before and whatever other tabs have done. A tab that couldn't save says so, and keeps its plans, marks and ticks. Once there's room, its next move saves them all, and keeps what other tabs saved in other yards. If saving then fails again, the notice comes back.
+- Where two tabs changed one yard, the later plan wins, with its marks, and a tick from either is kept. If neither plan could be saved at once, the device's clock says which is the later.
+- Under Unfinished, the yard whose plan or marks changed last comes first. Opening a yard doesn't move it, and nor does laying a chimney where it already lies. The order is that of the save's records, so no clock can upset it, and yards that haven't changed since an older version saved them come last. A plan that's saved late keeps its place, except that what another tab saved late counts from when it was saved.
 - A record that can't be read costs only its own yard, which opens empty and unticked, and says so until the next move there. That goes too for damage that breaks the JSON around it, so long as one record can still be read. With no chimney laid and no mark, such a yard isn't under Unfinished.
 - If damage leaves two records under one code, one with a tick wins, then the one with more chimneys, and then the one with more marks.
 - If none of the save can be read, the page says so until the first move. A tab that was already open still has its plans, and puts them back at its next move.
@@ -121,12 +123,13 @@ These hold for every yard and every series of moves. The claims are in site/src/
 
 **Links and saves**
 
-These are about the records that the page keeps in memory, one for each yard. Writing them to the browser, reading them back and sharing them between tabs are only tested, and REVIEWS.md has two ways in which that loses plans and ticks.
+These are about the records that the page keeps in memory, one for each yard. Writing them to the browser, reading them back and sharing them between tabs are only tested, and REVIEWS.md has a way in which that loses plans and ticks.
 
 - A yard's code reads back as that yard, so no two share a link or a save. No two days share a seed (works.stet).
 - A game that's saved comes back whole, with the same chimneys fixed and the same marks. Saving it changes no other yard's record, and a yard is ticked off once a solved game of it has been saved, and from then on (notebook.stet).
 - Unfinished misses no fresh or daily yard that has no tick and would open with a chimney laid or a mark, apart from today's. It never lists today's or a numbered one (notebook.stet). That it leaves out solved and empty yards is only tested, and so is that a yard has the chimneys of its size, which the proof relies on.
 - Saving a changed plan or changed marks makes that record the last, and keeps the others in their order. Saving the same plan and marks moves none (notebook.stet).
+- When a tab with unsaved moves takes in the save, its other yards become just what was saved. It keeps each unsaved plan whose yard no other tab has changed, and no tick is lost, whichever plan wins (working_copy.stet). Which of two plans for one yard wins is only tested, and so is the order of the records.
 - A save that can be read whole is taken as it is, even if damage has changed what it says. When a damaged one is pieced together, each sound record is kept unless another has the same code (notebook.stet). That the page notices the damage, finds the records and opens them is only tested.
 - A save lays a chimney only where it says that it lies, and fixes it only if it says that too (game.stet). If it gives a chimney several places, that the page doesn't pick out the true one is only tested. The page fixes a chimney in this way only when it loads a save (app.stet). A save needn't show that a hint was read, so someone who has a chimney in its true place can mark it fixed by editing the save.
 
@@ -138,6 +141,7 @@ That asking for a hint always ends, and without a panic, also relies on some of 
 - That days with different seeds get different yards, which is tried on 55 days.
 - That the generator finishes, and that the numbered yards can be solved. The generator tries again until it has a yard that can be, which can hold the page still for about a second on a large one.
 - That a save survives being turned into text, that one from the first version still opens, and that each kind of move is saved at once and reaches other tabs.
+- That a move saves what couldn't be saved before, and that the notice comes back. Two tabs are compared with a model while storage fills and empties at random.
 - That the records of a damaged save are found, which is tried with a slip at every place in a record and a cut at every place in a save. So are the two notices, and that the damaged text is kept aside.
 - That a yard has the chimneys of its size, that each tile's count is right, that Unfinished runs from the last record to the first, and that 300 entries can be got past on a phone. A count goes by the record alone, so it includes a fall or a mark that was put on a shed by editing the save, though the yard opens without that.
 - All the other sentences: a hint's headings, its counts, the placement that a reason names, the messages about moves and marks, and when they add "You had ruled that out." So is a square's name, such as C4, which the proofs take as given.

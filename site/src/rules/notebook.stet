@@ -9,7 +9,7 @@ import ./puzzle { Puzzle }
 import ./salvage { Scrap }
 import ./works { Works, a_code_reads_back, from_code }
 
-data Record {
+pub data Record {
   falls: List<Fall> = [],
   fixed: List<Fall> = [],
   marks: List<Mark> = [],
@@ -17,6 +17,8 @@ data Record {
   was_solved: Bool = false,
   // This stands in for a record that couldn't be read, until the next move in its yard.
   is_lost: Bool = false,
+  // This is only set where saving has failed, since a plan may then be saved after a later one.
+  made_at: Moment? = none,
 }
 
 pub Record is Json
@@ -66,11 +68,18 @@ spec fn is_alone(scrap: Scrap, scraps: [Scrap]) -> Bool {
   every other in scraps { other.code != scrap.code or other == scrap }
 }
 
+// Whether two records are the same but for their ticks.
+pub fn Record.has_plan_of(self, other: Record) -> Bool {
+  Record { ..self, was_solved: other.was_solved } == other
+}
+
 fn Record.worth(self) -> (Bool, Int, Int, Bool) {
   (@was_solved, @falls.size, @marks.size, not @is_lost)
 }
 
-fn Notebook.record_for(self, works: Works) -> Record { @records.get(works.code()) else Record {} }
+pub fn Notebook.record_for(self, works: Works) -> Record {
+  @records.get(works.code()) else Record {}
+}
 
 pub fn Notebook.was_solved(self, works: Works) -> Bool { @record_for(works).was_solved }
 
@@ -155,6 +164,7 @@ pub fn Notebook.save(edit self, works: Works, draft: Draft) {
     marks: draft.marks,
     was_solved,
     is_lost: false,
+    made_at: none,
   }
 
   if record.falls == @record_for(works).falls and record.marks == @record_for(works).marks {

@@ -5,19 +5,25 @@ import storage
 import ../rules/draft { Draft }
 import ../rules/notebook { Notebook, from_text }
 import ../rules/puzzle { Puzzle }
+import ../rules/working_copy { WorkingCopy }
 import ../rules/works { Works }
 
 const notebook_key = "chimneys.notebook"
 
-live notebook = storage.slot(notebook_key, Notebook {}, from_text: from_text)
+// This slot only writes, and says when it can't. After that, its value ignores other tabs.
+live writer = storage.slot(notebook_key, Notebook {}, from_text: from_text)
+live other_tabs = storage.watch(notebook_key, on.outside_change: read_again())
 live bookmark = storage.slot("chimneys.bookmark", "")
 live muting = storage.slot("chimneys.muted", false)
 
-pub live latest = @notebook.value
+var known_text = stored_text()
+var working = WorkingCopy(read_save(@known_text))
+
+pub live latest = @working.notebook
 pub live is_muted = @muting.value
 
 // A move ends this, even if the browser has no room to save it.
-pub live is_unreadable = @notebook.is_unreadable and @latest.records.is_empty()
+pub live is_unreadable = @working.is_save_unreadable and @latest.records.is_empty()
 
 pub fn toggle_sound() { @muting.set(not @is_muted) }
 
@@ -26,13 +32,31 @@ pub fn was_solved(works: Works) -> Bool { @latest.was_solved(works) }
 pub fn load(works: Works, take puzzle: Puzzle) -> Draft { @latest.load(works, puzzle) }
 
 pub fn save(works: Works, draft: Draft) {
+  read_again()
   keep_damage_aside()
-  @notebook.change(it => it.save(works, draft))
+  now = Clock.now()
+  @working.change(works, draft, now)
+  @writer.set(@working.notebook)
+  if @writer.has_failed { return @working.note_waiting(works, now) }
+  @working.note_saved()
+  @known_text = stored_text()
+}
+
+fn stored_text() -> Text? { Storage.get(:local, notebook_key) }
+
+// Returns none if there's a save and none of it can be read.
+fn read_save(text: Text?) -> Notebook? { from_text(text else return Notebook {}) }
+
+// A large save is slow to read, so it's only read when it has changed.
+fn read_again() {
+  if stored_text() == @known_text { return }
+  @known_text = stored_text()
+  @working.take_up(read_save(@known_text))
 }
 
 // The slot does this by itself only if none of the text can be read.
 fn keep_damage_aside() {
-  text = Storage.get(:local, notebook_key) else return
+  text = @known_text else return
   if json.try_decode<Notebook>(text) is none {
     _ = Storage.set(:local, "{notebook_key}.unread", text)
   }
