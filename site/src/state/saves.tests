@@ -455,3 +455,52 @@ test "with room, a move saves its tab's every plan, mark and tick, and a yard's 
     }
   }
 }
+
+// Yard 1 is solved, and yard 11 is open with the 6 laid.
+fn two_yards_begun() -> Desk {
+  eleventh = open_in(solved_first_yard().tab, "11")
+  eleventh.drag("G1", "G7")
+  eleventh
+}
+
+// Changes a name in one yard's record, from outside the tab, and gives the damaged text.
+fn misspell(tab: BrowserTab, after: Str, name: Str, slip: Str) -> Text {
+  sound = saved_text(tab)
+  at = sound.find_bytes(after) else panic("the save has no {after}")
+  (before, some(rest)) = sound[at..].cut_text("\"{name}\"") else panic("it has no {name}")
+  damaged = "{sound[..at]}{before}\"{slip}\"{rest}"
+  tab.store(:local, "chimneys.notebook", damaged)
+  damaged
+}
+
+test "a wrong letter in a name outside the records costs no yard, and the text is kept" {
+  set_time_limit(120s)
+  eleventh = two_yards_begun()
+  damaged = misspell(eleventh.tab, `{`, "records", "recorts")
+  expect eleventh.base("G1") == 6
+  other = open_in(open_blank_tab(), "1")
+  expect other.tab.is_visible("Next yard") and tiles(other.tab).has("1. Potter’s Corner Solved")
+  other.tab.close()
+  eleventh.drag("I3", "B3")
+  eleventh.tab.reload()
+  expect eleventh.rack() == ["3", "4", "5", "6G1↓", "7I3←", "8"] and notices(eleventh).is_empty()
+  expect tiles(eleventh.tab).has("1. Potter’s Corner Solved")
+  expect eleventh.tab.stored(:local, "chimneys.notebook.unread") == some(damaged)
+}
+
+test "a wrong letter in a name inside a record costs that yard, which says so, and the text is kept" {
+  set_time_limit(120s)
+  (code, name, slip) = each(("11", "falls", "fals"), ("1", "was_solved", "was_solvd"))
+  tab = two_yards_begun().tab
+  damaged = misspell(tab, "\"{code}\":", name, slip)
+  tab.reload()
+  first = open_in(tab, "1")
+  expect notices(first) == if code == "1" { [yard_notice] } else { [] }
+  expect tab.is_visible(if code == "1" { "0 of 2 chimneys laid" } else { "Next yard" })
+  expect tiles(tab).has("1. Potter’s Corner Solved") == (code == "11")
+  eleventh = open_in(tab, "11")
+  expect notices(eleventh) == if code == "11" { [yard_notice] } else { [] }
+  expect tab.is_visible(if code == "11" { "0 of 6 chimneys laid" } else { "1 of 6 chimneys laid" })
+  eleventh.drag("I3", "B3")
+  expect tab.stored(:local, "chimneys.notebook.unread") == some(damaged)
+}
