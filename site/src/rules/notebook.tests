@@ -164,3 +164,41 @@ test "damage that looks like a yard's code doesn't wipe out its marks" {
   save = `{"records": {"2": {"falls": {"1": {}, "1": ` + json.encode(marked) + "}}"
   expect from_text(save)?.records.get("1") == some(marked)
 }
+
+// Where each letter of each field's name is, and the code of the record that it's in, if any.
+fn letters_of_names(save: Str) -> List<(Int, Text?)> {
+  var letters = List<(Int, Text?)>(), owner: Text? = none, start = 0
+  parts = save.split('"').list()
+  for i, part in parts {
+    if parts.get(i + 1) is some(next) and next.starts_with(":") {
+      if from_code(part) is none {
+        for at in start..start + part.size { letters.push((at, owner)) }
+      } else {
+        owner = Text(part)
+      }
+    }
+
+    start += part.size + 1
+  }
+
+  letters
+}
+
+test "a slip at any letter of any name costs just the record that it's in, which is known as lost" {
+  var notebook = three_yards()
+  notebook.records["2"].made_at = Moment.epoch()
+  save = json.encode(notebook)
+  slip = each("", "q", "Q", "qq", "é", " ", "7", `"`, `\`, `{`, `}`)
+  for (at, owner) in letters_of_names(save) {
+    var expected = copy notebook
+    if owner is some(code) { expected.records[code] = Record { is_lost: true } }
+    expect from_text("{save[..at]}{slip}{save[at + 1..]}") == some(expected)
+  }
+}
+
+test "a field that an older version didn't write isn't damage" {
+  fields = [`"falls": []`, `"fixed": []`, `"marks": []`, `"is_lost": false`]
+  record = (fields[..each(0..=4)] + [`"was_solved": true`]).join(", ")
+  found = from_text(`{"records": {"1": {` + record + "}}}")
+  expect found?.records.get("1") == some(Record { was_solved: true })
+}
