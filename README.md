@@ -42,10 +42,11 @@ The brief leaves some things open, and they were decided like this.
 - While there's room, every move is saved, whatever failed before and whatever other tabs have done. A tab that couldn't save says so, and keeps its plans, marks and ticks. Once there's room, its next move saves them all, and keeps what other tabs saved in other yards. If saving then fails again, the notice comes back.
 - Where two tabs changed one yard, the later plan wins, with its marks, and a tick from either is kept. If neither plan could be saved at once, the device's clock says which is the later.
 - Under Unfinished, the yard whose plan or marks changed last comes first. Opening a yard doesn't move it, and nor does laying a chimney where it already lies. The order is that of the save's records, so no clock can upset it, and yards that haven't changed since an older version saved them come last. A plan that's saved late keeps its place, except that what another tab saved late counts from when it was saved.
+- A field's name that no version has written is damage. Outside the records it costs no yard, and inside one, that record can't be read. A field that an older version didn't write isn't damage. So a wrong letter in a field's name never costs a plan, a mark or a tick without the page saying so and keeping the damaged text.
 - A record that can't be read costs only its own yard, which opens empty and unticked, and says so until the next move there. That goes too for damage that breaks the JSON around it, so long as one record can still be read. With no chimney laid and no mark, such a yard isn't under Unfinished.
 - If damage leaves two records under one code, one with a tick wins, then the one with more chimneys, and then the one with more marks.
 - If none of the save can be read, the page says so until the first move. A tab that was already open still has its plans, and puts them back at its next move.
-- The first move after any damage copies the save's whole text to `chimneys.notebook.unread`, over any earlier copy.
+- The first move after any damage copies the save's whole text to `chimneys.notebook.unread`, over any earlier copy. If there's no room for that copy, the move isn't saved until there is, and the page says so.
 
 ### The pencil
 
@@ -85,6 +86,8 @@ And this is how it works.
 
 Undo doesn't outlast a reload or a change of yard, so after either of those a plan or marks that Start over cleared are gone.
 
+Damage that leaves a well-formed save isn't noticed. That may be a changed digit, or a changed yard's code, which leaves its record in the save under the wrong code.
+
 A tab that's still running a version from before the pencil drops every yard's marks from the save at its next move.
 
 ## What's proved
@@ -123,7 +126,7 @@ These hold for every yard and every series of moves. The claims are in site/src/
 
 **Links and saves**
 
-These are about the records that the page keeps in memory, one for each yard. Writing them to the browser, reading them back and sharing them between tabs are only tested, and REVIEWS.md has a way in which that loses plans and ticks.
+These are about the records that the page keeps in memory, one for each yard. Writing them to the browser, reading them back and sharing them between tabs are only tested.
 
 - A yard's code reads back as that yard, so no two share a link or a save. No two days share a seed (works.stet).
 - A game that's saved comes back whole, with the same chimneys fixed and the same marks. Saving it changes no other yard's record, and a yard is ticked off once a solved game of it has been saved, and from then on (notebook.stet).
@@ -142,7 +145,7 @@ That asking for a hint always ends, and without a panic, also relies on some of 
 - That the generator finishes, and that the numbered yards can be solved. The generator tries again until it has a yard that can be, which can hold the page still for about a second on a large one.
 - That a save survives being turned into text, that one from the first version still opens, and that each kind of move is saved at once and reaches other tabs.
 - That a move saves what couldn't be saved before, and that the notice comes back. Two tabs are compared with a model while storage fills and empties at random.
-- That the records of a damaged save are found, which is tried with a slip at every place in a record and a cut at every place in a save. So are the two notices, and that the damaged text is kept aside.
+- That the records of a damaged save are found, which is tried with a slip at every place in a record and at every letter of every field's name, and a cut at every place in a save. So are the two notices, and that the damaged text is kept aside. That a move waits for room for that copy was only tried by hand.
 - That a yard has the chimneys of its size, that each tile's count is right, that Unfinished runs from the last record to the first, and that 300 entries can be got past on a phone. A count goes by the record alone, so it includes a fall or a mark that was put on a shed by editing the save, though the yard opens without that.
 - All the other sentences: a hint's headings, its counts, the placement that a reason names, the messages about moves and marks, and when they add "You had ruled that out." So is a square's name, such as C4, which the proofs take as given.
 - That the page waits for a press before it turns a hint's page.

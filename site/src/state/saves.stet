@@ -1,9 +1,8 @@
 // What the browser remembers: the plan and the marks for each yard, which yard was open last, and
 // whether the sound is off.
-import json
 import storage
 import ../rules/draft { Draft }
-import ../rules/notebook { Notebook, from_text }
+import ../rules/notebook { Notebook, from_text, read_sound }
 import ../rules/puzzle { Puzzle }
 import ../rules/working_copy { WorkingCopy }
 import ../rules/works { Works }
@@ -11,7 +10,7 @@ import ../rules/works { Works }
 const notebook_key = "chimneys.notebook"
 
 // This slot only writes, and says when it can't. After that, its value ignores other tabs.
-live writer = storage.slot(notebook_key, Notebook {}, from_text: from_text)
+live writer = storage.slot(notebook_key, Notebook {}, from_text: read_sound<Notebook>)
 live other_tabs = storage.watch(notebook_key, on.outside_change: read_again())
 live bookmark = storage.slot("chimneys.bookmark", "")
 live muting = storage.slot("chimneys.muted", false)
@@ -54,12 +53,10 @@ fn read_again() {
   @working.take_up(read_save(@known_text))
 }
 
-// The slot does this by itself only if none of the text can be read.
+// The slot saves nothing over damaged text that has no copy, but it wouldn't replace an older copy.
 fn keep_damage_aside() {
   text = @known_text else return
-  if json.try_decode<Notebook>(text) is none {
-    _ = Storage.set(:local, "{notebook_key}.unread", text)
-  }
+  if read_sound<Notebook>(text) is none { _ = Storage.set(:local, "{notebook_key}.unread", text) }
 }
 
 pub fn last_opened() -> Works { works.from_code(@bookmark.value) else :numbered(1) }

@@ -504,3 +504,19 @@ test "a wrong letter in a name inside a record costs that yard, which says so, a
   eleventh.drag("I3", "B3")
   expect tab.stored(:local, "chimneys.notebook.unread") == some(damaged)
 }
+
+test "damage that comes while storage is full is kept once there's room, over an earlier copy" {
+  set_time_limit(120s)
+  eleventh = two_yards_begun()
+  tab = eleventh.tab
+  tab.store(:local, "chimneys.notebook.unread", "[oops")
+  tab.set_storage_full(true)
+  eleventh.drag("I3", "B3")
+  tab.set_storage_full(false)
+  damaged = misspell(tab, `"11":`, "falls", "fals")
+  eleventh.drag("C9", "C1")
+  tab.reload()
+  expect eleventh.rack() == ["3", "4", "5", "6G1↓", "7I3←", "8C9↑"]
+  expect tab.stored(:local, "chimneys.notebook.unread") == some(damaged)
+  expect tab.stored_keys(:local).count(key => key.starts_with("chimneys.notebook.")) == 1
+}
