@@ -186,3 +186,38 @@ pub fn choose_in(tab: BrowserTab, number: LevelNumber) -> Desk {
   tab.click(css(".tile[aria-label^='{works.title()}']"))
   Desk { tab, side: works.puzzle().yard.side }
 }
+
+pub type Pointer = mouse | finger
+
+// Clicks or taps at a point of the window, whatever is there.
+pub fn Desk.press_at(self, pointer: Pointer, point: (F64, F64), is_double: Bool = false) {
+  top = css(if @tab.count(css("dialog")) > 0 { "dialog" } else { "html" })
+  box = @tab.bounding_box(top)
+  (x, y) = (point.0 - box.x, point.1 - box.y)
+  if pointer == :mouse {
+    @tab.point_at(top, x, y)
+    if is_double { return @tab.double_click(top) }
+    @tab.pointer_down()
+    return @tab.pointer_up()
+  }
+
+  @tab.finger_down(top, x, y)
+  @tab.finger_up()
+  if is_double {
+    // A finger never comes down on quite the same place.
+    wait(150ms)
+    @press_at(pointer, (point.0 + 3.0, point.1 - 2.0))
+  }
+}
+
+// The point of the window that's in the middle of a square.
+pub fn Desk.over(self, name: Str) -> (F64, F64) {
+  (map, (x, y)) = (@tab.bounding_box(board()), @pixel(name))
+  (map.x + x, map.y + y)
+}
+
+// The point of the window that's this share of the way across an element.
+pub fn Desk.across(self, target: Str, share: F64 = 0.5) -> (F64, F64) {
+  box = @tab.bounding_box(target)
+  (box.x + box.width * share, box.y + box.height / 2.0)
+}
