@@ -33,3 +33,58 @@ test "a double click on the last Rule them out shows the conclusion, and a separ
   desk.press_at(pointer, desk.across("Fix it there"))
   expect desk.rack() == ["3", "4E4←"]
 }
+
+// All that goes away when it's pressed, and so leaves something else under the pointer.
+type Cover = yards | help | notice | last_page | conclusion | close_button | finale
+
+// Begins yard 1 afresh, lays the 3 and puts a cover up. Gives the points at which to press that.
+fn put_up(desk: Desk, cover: Cover, has_pencil: Bool) -> List<(F64, F64)> {
+  tab = desk.tab
+  tab.store(:local, "chimneys.notebook", none)
+  tab.visit("/?yard=1")
+  tab.set_storage_full(cover == :notice)
+  desk.drag("B2", "B5")
+  tab.set_storage_full(false)
+  if has_pencil { desk.press("p") }
+  beneath = [desk.over("B2"), desk.across(css(".rack li:first-child")), desk.across("Start over")]
+  match cover {
+    :yards => tab.click("Yards")
+    :help => tab.click("How to play")
+    :notice => {}
+    :last_page | :conclusion => desk.read_hint()
+    :close_button => tab.click("Hint")
+    :finale => desk.drag("E4", "A4")
+  }
+
+  if cover == :last_page { tab.click("Back") }
+  wait(1s)
+  button = match cover {
+    :yards => return beneath + [desk.across(css(".tile[aria-current]")), desk.across("Close")]
+    :help => return beneath + [desk.across("Close")]
+    :notice => "Dismiss"
+    :last_page => "Rule them out"
+    :conclusion => "Fix it there"
+    :close_button => "Close the hint"
+    :finale => "Start over"
+  }
+
+  [0.1, 0.5, 0.9].map(share => desk.across(button, share: share))
+}
+
+test "whatever a click or a tap uncovers, a double one saves just what a single one does" {
+  set_time_limit(120s)
+  (cover, pointer) = (each(Cover.all), each(Pointer.all))
+  desk = Desk { tab: open_blank_tab(), side: 5 }
+  desk.tab.set_reduced_motion(true)
+  if pointer == :finger { desk.tab.resize(390, 664) }
+
+  // With the pencil on, a press on nearly any square is a move.
+  has_pencil = pointer == :finger and cover != :finale
+  points = put_up(desk, cover, has_pencil)
+  desk.press_at(pointer, points[0])
+  single = desk.tab.stored(:local, "chimneys.notebook")
+  for at in 0..points.size {
+    desk.press_at(pointer, put_up(desk, cover, has_pencil)[at], is_double: true)
+    expect desk.tab.stored(:local, "chimneys.notebook") == single
+  }
+}
