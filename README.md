@@ -36,6 +36,7 @@ The brief leaves some things open, and they were decided like this.
 - A yard's chimneys all have different heights, from 3 to 9.
 - A move that breaks rule 3 is refused. One that only spoils a marker is allowed, and shown.
 - A hint builds on the chimneys that the player already has right, sets aside the others, and says which are which. A chimney that it fixes can't be moved, but Undo and Start over take it back.
+- The second half of a double click or tap never changes a plan or a mark through something that the first half uncovered or put in its place. It's ignored, as are any more in the same run. Quick presses on one thing, such as the map, Undo or "Rule them out", all count, and so do keys. The browser says what's a double click, and a double tap is two within half a second and 40 pixels.
 - When a hint says that another chimney would have nowhere to fall, or that a marker could get only so much, it counts just the allowed falls that spoil no marker, and its page says so. A fall spoils a marker by putting too much on it, or by standing on its rubble.
 - A link or a save holds only a yard's code, so a code has to open the same yard for good. A new generator needs new codes.
 - Two tabs on one yard share its plan and its marks. If both move at the same instant, the later plan wins.
@@ -148,6 +149,7 @@ That asking for a hint always ends, and without a panic, also relies on some of 
 - That the records of a damaged save are found, which is tried with a slip at every place in a record and at every letter of every field's name, and a cut at every place in a save. So are the two notices, and that the damaged text is kept aside. That a move waits for room for that copy was only tried by hand.
 - That a yard has the chimneys of its size, that each tile's count is right, that Unfinished runs from the last record to the first, and that 300 entries can be got past on a phone. A count goes by the record alone, so it includes a fall or a mark that was put on a shed by editing the save, though the yard opens without that.
 - All the other sentences: a hint's headings, its counts, the placement that a reason names, the messages about moves and marks, and when they add "You had ruled that out." So is a square's name, such as C4, which the proofs take as given.
+- That a double click or tap on a dialog, the notice, a hint or the finale makes no move through what it uncovers.
 - That the page waits for a press before it turns a hint's page.
 - That the page asks about the studied chimney, says so when the hint can't be about it, and goes on with the study afterward. So is that opening, reading and closing a hint leaves the plan and the marks alone.
 - Everything that's drawn or handled: the markers' colors, the bricks, the arrows, the finale, dragging, touch, keys, undo and the address. The page tests read the canvas's pixels back. They can't read the digits drawn there, such as a marker's "+2".
@@ -161,7 +163,7 @@ That asking for a hint always ends, and without a panic, also relies on some of 
 | In site/src | |
 |-|-|
 | rules/ | The puzzle, the solver, the generator, the marks, what's saved and the page's sentences, with no vars or views |
-| state/ | The open yard, the move in hand, the pencil, the open hint, the finale's clock and the saves |
+| state/ | The open yard, the move in hand, double presses, the pencil, the open hint, the finale's clock and the saves |
 | picture/ | What's drawn on the canvas, from plain values |
 | views/, app.stet | The markup |
 

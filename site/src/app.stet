@@ -5,6 +5,7 @@ import ./rules/game { Game }
 import ./state/commands { commands, run }
 import ./state/pencil
 import ./state/play
+import ./state/presses
 import ./state/saves
 import ./state/show
 import ./state/sound { Speaker, WebAudio }
@@ -29,6 +30,9 @@ view Page() {
 
   <div
     class="page"
+    on.mount={presses.watch()}
+    on.pointerdown={presses.check_tap(event)}
+    on.mousedown={presses.check_click(event)}
     on.pointerup={Speaker.wake()}
     on.keydown={
       Speaker.wake()

@@ -88,3 +88,45 @@ test "whatever a click or a tap uncovers, a double one saves just what a single 
     expect desk.tab.stored(:local, "chimneys.notebook") == single
   }
 }
+
+test "quick presses all count through a hint's earlier pages, and then stop at its conclusion" {
+  pointer = each(Pointer.all)
+  desk = first_yard()
+  desk.tab.click("Hint")
+  wait(1s)
+  point = desk.across("Rule them out")
+  for ledger in ["100 −92 −1 −2 5", "100 −92 −1 −2 −4 1"] {
+    desk.press_at(pointer, point, is_double: true)
+    expect desk.tab.texts(css(".ledger dd")).join(" ") == ledger
+  }
+
+  for _ in 0..3 {
+    wait(300ms)
+    desk.press_at(:finger, point)
+    expect desk.tab.is_visible("Fix it there")
+  }
+
+  desk.press("enter")
+  expect desk.rack() == ["3", "4E4←"]
+}
+
+test "both halves count on the map and on Undo, which stay where they are" {
+  pointer = each(Pointer.all)
+  desk = first_yard()
+  desk.drag("B2", "B5")
+  desk.drag("E1", "A1")
+  desk.press_at(pointer, desk.across("Undo"), is_double: true)
+  expect desk.rack() == ["3", "4"]
+  desk.press("p")
+  desk.press_at(pointer, desk.over("C1"), is_double: true)
+  expect desk.note("C1") == "no rubble"
+}
+
+test "a quick tap on the next button along counts" {
+  desk = first_yard()
+  desk.drag("B2", "B5")
+  desk.press_at(:finger, desk.across("Undo", share: 0.9))
+  expect desk.rack() == ["3", "4"]
+  desk.press_at(:finger, desk.across("Redo", share: 0.1))
+  expect desk.rack() == ["3B2↓", "4"]
+}

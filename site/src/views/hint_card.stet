@@ -28,6 +28,7 @@ pub view HintCard(lesson: Lesson) {
       <button
         class="primary"
         autofocus
+        data-job={if lesson.is_concluded() { "fix" } else { "turn" }}
         on.click={if lesson.is_concluded() { tutor.accept() } else { tutor.go_on() }}
       >
         if lesson.is_concluded() { "Fix it there" } else { "Rule them out" }
