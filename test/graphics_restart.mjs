@@ -81,6 +81,10 @@ async function drag(from, to) {
   }
 }
 
+async function press(key) {
+  for (const type of ["keyDown", "keyUp"]) await send("Input.dispatchKeyEvent", { type, key });
+}
+
 // This reads a copy, since Chromium takes a canvas that's read often away from the graphics process.
 const picture = () => read(`{
   const pen = new OffscreenCanvas(100, 100).getContext("2d", { willReadFrequently: true });
@@ -111,9 +115,23 @@ try {
   await shows("The 3 lies south from B2.");
   await expectToComeBack("the map");
 
+  await press("p");
+  await drag("C1", "C1");
+  await drag("E4", "A4");
+  await shows("1 struck out");
+  await expectToComeBack("the pencil's note and arrows");
+
+  await press("h");
+  await shows("Rule them out");
+  await expectToComeBack("the hint");
+
+  await press("p");
   await drag("E4", "A4");
   await shows("Watch again");
   await expectToComeBack("the finale's last picture");
+
+  await drag("B3", "D3");
+  await expectToComeBack("the model as it was turned");
 } finally {
   chromium.kill();
   await once(chromium, "close");
