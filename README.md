@@ -38,6 +38,7 @@ The brief leaves some things open, and they were decided like this.
 - A hint builds on the chimneys that the player already has right, sets aside the others, and says which are which. A chimney that it fixes can't be moved, but Undo and Start over take it back.
 - The second half of a double click or tap never changes a plan or a mark through something that the first half uncovered or put in its place. It's ignored, as are any more in the same run. Quick presses on one thing, such as the map, Undo or "Rule them out", all count, and so do keys. The browser says what's a double click, and a double tap is two within half a second and 40 pixels.
 - When a hint says that another chimney would have nowhere to fall, or that a marker could get only so much, it counts just the allowed falls that spoil no marker, and its page says so. A fall spoils a marker by putting too much on it, or by standing on its rubble.
+- When the browser restores the canvas after its graphics restart, the map, the pencil, a hint or the finale comes back by itself, as it was.
 - A link or a save holds only a yard's code, so a code has to open the same yard for good. A new generator needs new codes.
 - Two tabs on one yard share its plan and its marks. If both move at the same instant, the later plan wins.
 - While there's room, every move is saved, whatever failed before and whatever other tabs have done. A tab that couldn't save says so, and keeps its plans, marks and ticks. Once there's room, its next move saves them all, and keeps what other tabs saved in other yards. If saving then fails again, the notice comes back.
@@ -153,6 +154,7 @@ That asking for a hint always ends, and without a panic, also relies on some of 
 - That the page waits for a press before it turns a hint's page.
 - That the page asks about the studied chimney, says so when the hint can't be about it, and goes on with the study afterward. So is that opening, reading and closing a hint leaves the plan and the marks alone.
 - Everything that's drawn or handled: the markers' colors, the bricks, the arrows, the finale, dragging, touch, keys, undo and the address. The page tests read the canvas's pixels back. They can't read the digits drawn there, such as a marker's "+2".
+- That the picture comes back after a graphics restart. site/test/graphics_restart.mjs forces one in Chromium, and nobody has seen one on a real device.
 - That the page counts and draws the pencil's lists, that it lays and lifts nothing while the pencil is on, and that the pencil works by touch alone and by the keyboard alone. The lists are also compared with a slow model.
 - That the whole map, the rack, Pencil, Undo and Hint show together in a window of 360 by 640, with and without a touch screen.
 - That the whole map stays in the window through a hint and the finale, in nine shapes of window. In one that's under 560 pixels wide and under 544 tall, there's no room for that, and the map scrolls with the page.

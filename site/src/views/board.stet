@@ -21,16 +21,21 @@ pub view Board() {
   var canvas: HTMLCanvasElement? = none
   var pixels = 0
 
+  // A canvas comes back blank when the browser's graphics restart.
+  var restarts = 0
+
   // The canvas has as many pixels as the screen gives it, so that its lines are sharp.
   fn watch(element: HTMLCanvasElement) {
     @canvas = element
     ResizeObserver(_ => {
       @pixels = (F64(element.client_width) * window.device_pixel_ratio).to_int_clamped(0, 2400)
     }).observe(element)
+
+    element.on_contextrestored(_ => @restarts += 1)
   }
 
   task paint {
-    restart on scene.picture, @pixels
+    restart on scene.picture, @pixels, @restarts
 
     if @canvas is some(canvas) and fresh_pen(canvas, @pixels) is some(pen) {
       match scene.picture {

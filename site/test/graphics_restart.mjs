@@ -4,7 +4,8 @@
 import assert from "node:assert/strict";
 import { spawn } from "node:child_process";
 import { once } from "node:events";
-import { mkdtempSync, readFileSync, rmSync } from "node:fs";
+import { mkdtempSync, readFileSync } from "node:fs";
+import { rm } from "node:fs/promises";
 import { createServer } from "node:http";
 import { tmpdir } from "node:os";
 import { extname, join } from "node:path";
@@ -19,7 +20,7 @@ const server = createServer((request, response) => {
   } catch {
     response.writeHead(404).end();
   }
-}).listen(0, "127.0.0.1");
+}).listen(0, "127.0.0.1").unref();
 await once(server, "listening");
 
 // These flags have the graphics process draw the canvas, even on a machine with no GPU.
@@ -61,7 +62,7 @@ async function read(expression) {
 }
 
 async function until(what, condition) {
-  for (let tries = 0; tries < 150; tries++) {
+  for (let tries = 0; tries < 300; tries++) {
     if (await condition()) return;
     await sleep(200);
   }
@@ -133,8 +134,10 @@ try {
   await drag("B3", "D3");
   await expectToComeBack("the model as it was turned");
 } finally {
-  chromium.kill();
+  send("Browser.close", {}, null);
   await once(chromium, "close");
-  server.close();
-  rmSync(profile, { recursive: true, force: true, maxRetries: 10 });
+
+  // Chromium's helpers can go on writing there for a moment.
+  const remove = () => rm(profile, { recursive: true }).then(() => true, () => false);
+  await until("its profile to be removed", remove);
 }
