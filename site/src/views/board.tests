@@ -1,5 +1,6 @@
 import test_tabs { BrowserTab, TestColor, css, open_blank_tab }
 import ../page { Desk, board, chimney, first_yard, open_in }
+import ../rules/fall { Height }
 import ../rules/samples { cell }
 
 with test_tabs
@@ -94,6 +95,34 @@ test "on a phone, a hint shows why it isn't about the studied chimney along with
     expect_in_sight(desk, window, [css(".detour"), css(".spotlight"), "Rule them out"])
     desk.tab.click("Rule them out")
   }
+}
+
+// Turns the open hint to its conclusion. Each page has to show its parts with none over another.
+fn expect_pages_in_sight(desk: Desk, window: (Int, Int)) {
+  parts: List<Text> = [".hint h3", ".hint header button", ".detour", ".argument", ".spotlight"]
+  loop {
+    shown = (parts + [".hint .primary"]).map(it => css(it)).filter(it => desk.tab.is_visible(it))
+    expect_in_sight(desk, window, shown)
+    boxes = shown.map(target => desk.tab.bounding_box(target))
+    for at, box in boxes { expect not boxes[..at].any(other => other.overlaps(box)) }
+    if desk.tab.is_visible("Fix it there") { return }
+
+    // A step on a named button would scroll to it.
+    desk.press("enter")
+  }
+}
+
+test "on a short phone, a hint that isn't about the studied chimney shows how to close it" {
+  set_time_limit(120s)
+  window = each((360, 640), (390, 664))
+  (code, studied, usual) = each(("11", Height(5), 8), ("12", Height(8), 7))
+  desk = open_in(phone(true), code)
+  desk.tab.resize(window.0, window.1)
+  for button in ["Pencil", chimney(studied), "Hint"] { desk.tab.tap(button) }
+  expect desk.tab.is_visible("Where did the {usual} fall?")
+    and desk.tab.is_visible("Close the hint")
+  expect desk.tab.has_text(css(".detour"), "pin the {studied} down")
+  expect_pages_in_sight(desk, window)
 }
 
 test "the five buttons fit their row in a narrow window" {
