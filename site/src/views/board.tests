@@ -125,6 +125,26 @@ test "on a short phone, a hint that isn't about the studied chimney shows how to
   expect_pages_in_sight(desk, window)
 }
 
+// With the 6 laid, yard 9 has every kind of page, and its 4 can't be pinned down.
+test "on an upright phone, every page of a hint shows whole, wherever the page was scrolled to" {
+  set_time_limit(120s)
+  window = each((360, 640), (390, 664), (375, 667), (360, 780), (412, 915))
+  desk = open_in(phone(each(true, false)), "9")
+  desk.tab.resize(window.0, window.1)
+  desk.drag("H2", "B2")
+  desk.press("p")
+  for has_notice in [false, true] {
+    if has_notice { desk.tab.click(chimney(4)) }
+    for distance in [-2000.0, 2000.0] {
+      desk.tab.scroll_by(board(), 0.0, distance)
+      desk.press("h")
+      expect desk.tab.is_visible(css(".detour")) == has_notice
+      expect_pages_in_sight(desk, window)
+      desk.tab.click("Close the hint")
+    }
+  }
+}
+
 test "the five buttons fit their row in a narrow window" {
   (width, height) = each((320, 568), (568, 320), (1280, 800))
   desk = open_in(phone(true), "12")
