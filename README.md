@@ -39,6 +39,7 @@ The brief leaves some things open, and they were decided like this.
 - The second half of a double click or tap never changes a plan or a mark through something that the first half uncovered or put in its place. It's ignored, as are any more in the same run. Quick presses on one thing, such as the map, Undo or "Rule them out", all count, and so do keys. The browser says what's a double click, and a double tap is two within half a second and 40 pixels.
 - When a hint says that another chimney would have nowhere to fall, or that a marker could get only so much, it counts just the allowed falls that spoil no marker, and its page says so. A fall spoils a marker by putting too much on it, or by standing on its rubble.
 - When the browser restores the canvas after its graphics restart, the map, the pencil, a hint or the finale comes back by itself, as it was.
+- At 360 by 640 and 390 by 664, every page of a hint shows its title, its close button, any notice about the studied chimney and its main button together with the whole map, without the player scrolling.
 - A link or a save holds only a yard's code, so a code has to open the same yard for good. A new generator needs new codes.
 - Two tabs on one yard share its plan and its marks. If both move at the same instant, the later plan wins.
 - While there's room, every move is saved, whatever failed before and whatever other tabs have done. A tab that couldn't save says so, and keeps its plans, marks and ticks. Once there's room, its next move saves them all, and keeps what other tabs saved in other yards. If saving then fails again, the notice comes back.
@@ -157,6 +158,7 @@ That asking for a hint always ends, and without a panic, also relies on some of 
 - That the picture comes back after a graphics restart. site/test/graphics_restart.mjs forces one in Chromium, and nobody has seen one on a real device.
 - That the page counts and draws the pencil's lists, that it lays and lifts nothing while the pencil is on, and that the pencil works by touch alone and by the keyboard alone. The lists are also compared with a slow model.
 - That the whole map, the rack, Pencil, Undo and Hint show together in a window of 360 by 640, with and without a touch screen.
+- That a hint's pages show whole under the map, on five upright phones from 360 by 640 to 412 by 915.
 - That the whole map stays in the window through a hint and the finale, in nine shapes of window. In one that's under 560 pixels wide and under 544 tall, there's no room for that, and the map scrolls with the page.
 - When the rumble plays. Nobody has listened to it, or tried the page with a screen reader.
 

@@ -24,6 +24,11 @@ h3 { margin: 0; font-size: 1.05rem }
   .detour ~ .tools .primary { scroll-margin-top: 16.5rem }
 }
 
+/* Under the map, all that there's room for comes too, so that the title and its button show. */
+@media (max-width: 52rem) and (orientation: portrait) and (min-height: 34rem) {
+  .primary { scroll-margin-block: min(22rem, 100svh - var(--map-size) - 4.5rem) 0.5rem }
+}
+
 .spotlight { padding: 0.5rem 0.6rem 0.2rem; border-radius: 8px; background: var(--destructive-soft) }
 .spotlight p { min-height: 2lh }
 
@@ -33,3 +38,14 @@ h3 { margin: 0; font-size: 1.05rem }
 .ledger div:last-child { padding-top: 0.2rem; border-top: 1px solid var(--input); font-weight: 700 }
 
 .footing { font-size: 0.85rem }
+
+/* On a short phone the card closes up, so that its title and its buttons both fit under the map. */
+@media (max-width: 52rem) and (orientation: portrait) and (34rem <= height < 48rem) {
+  .hint { gap: 0.4rem; padding: 0.15rem 0.75rem 0.75rem }
+  h3 { font-size: 1rem }
+  .detour { font-size: 0.8rem; line-height: 1.25 }
+  .reasoning { gap: 0.3rem; min-height: 9.25rem }
+  .argument, .spotlight p { font-size: 0.875rem; line-height: 1.25 }
+  .spotlight { padding-block: 0.35rem 0 }
+  .ledger { margin-top: 0.35rem }
+}
