@@ -17,10 +17,6 @@ It's written in Stet, whose pages are experimental. It has been tried only in Ch
     stet test --thorough --scripts    # runs the tests, some of them in Chromium
     stet release                      # writes the site to site/dist
 
-## An open question
-
-What should Hint do when the studied chimney can't be pinned down yet? A yard promises that some chimney can always be deduced, and not that each can. On an empty map, 29 of the numbered yards' 51 chimneys have several placements that no kind of page rules out. In yard 11 those are the 3, the 4 and the 5. To fix one would break rule 5, so for now the player gets the usual hint, which says so from its first page. The other choice is a hint that stays on the studied chimney, rules out what it can, and ends with no fix.
-
 ## The rules
 
 1. Each listed chimney is used once, and falls in a straight line as long as its height.
@@ -42,7 +38,7 @@ The brief leaves some things open, and they were decided like this.
 - At 360 by 640 and 390 by 664, every page of a hint shows its title, its close button, any notice about the studied chimney and its main button together with the whole map, without the player scrolling.
 - A link or a save holds only a yard's code, so a code has to open the same yard for good. A new generator needs new codes.
 - Two tabs on one yard share its plan and its marks. If both move at the same instant, the later plan wins.
-- While there's room, every move is saved, whatever failed before and whatever other tabs have done. A tab that couldn't save says so, and keeps its plans, marks and ticks. Once there's room, its next move saves them all, and keeps what other tabs saved in other yards. If saving then fails again, the notice comes back.
+- While there's room, every move is saved, whatever failed before and whatever other tabs have done, short of moving at the same instant. A tab that couldn't save says so, and keeps its plans, marks and ticks. Once there's room, its next move saves them all, and keeps what other tabs saved in other yards. If saving then fails again, the notice comes back.
 - Where two tabs changed one yard, the later plan wins, with its marks, and a tick from either is kept. If neither plan could be saved at once, the device's clock says which is the later.
 - Under Unfinished, the yard whose plan or marks changed last comes first. Opening a yard doesn't move it, and nor does laying a chimney where it already lies. The order is that of the save's records, so no clock can upset it, and yards that haven't changed since an older version saved them come last. A plan that's saved late keeps its place, except that what another tab saved late counts from when it was saved.
 - A field's name that no version has written is damage. Outside the records it costs no yard, and inside one, that record can't be read. A field that an older version didn't write isn't damage. So a wrong letter in a field's name never costs a plan, a mark or a tick without the page saying so and keeping the damaged text.
@@ -87,7 +83,13 @@ And this is how it works.
 
 ## Limits
 
-Undo doesn't outlast a reload or a change of yard, so after either of those a plan or marks that Start over cleared are gone.
+Undo goes back 1,000 moves, and another tab's move in the same yard empties it. It doesn't outlast a reload or a change of yard, so after either of those a plan or marks that Start over cleared are gone.
+
+Two tabs that move at the same instant can lose a move, even in different yards.
+
+Moves that couldn't be saved are kept only in their tab, so they're lost if it's closed or reloaded before its next move with room.
+
+Large type can push Hint off the side of a phone.
 
 Damage that leaves a well-formed save isn't noticed. That may be a changed digit, or a changed yard's code, which leaves its record in the save under the wrong code.
 
@@ -135,8 +137,8 @@ These are about the records that the page keeps in memory, one for each yard. Wr
 - A game that's saved comes back whole, with the same chimneys fixed and the same marks. Saving it changes no other yard's record, and a yard is ticked off once a solved game of it has been saved, and from then on (notebook.stet).
 - Unfinished misses no fresh or daily yard that has no tick and would open with a chimney laid or a mark, apart from today's. It never lists today's or a numbered one (notebook.stet). That it leaves out solved and empty yards is only tested, and so is that a yard has the chimneys of its size, which the proof relies on.
 - Saving a changed plan or changed marks makes that record the last, and keeps the others in their order. Saving the same plan and marks moves none (notebook.stet).
-- When a tab with unsaved moves takes in the save, its other yards become just what was saved. It keeps each unsaved plan whose yard no other tab has changed, and no tick is lost, whichever plan wins (working_copy.stet). Which of two plans for one yard wins is only tested, and so is the order of the records.
-- A save that can be read whole is taken as it is, even if damage has changed what it says. When a damaged one is pieced together, each sound record is kept unless another has the same code (notebook.stet). That the page notices the damage, finds the records and opens them is only tested.
+- When a tab merges the save with its unsaved moves, its other yards become just what was saved. It keeps each unsaved plan whose yard's record is as the tab last saw it, and those yards lose no tick, whichever plan wins (working_copy.stet). Keeping track of what it last saw is only tested, as are which of two plans for one yard wins and the order of the records.
+- A save that can be read whole is taken as it is, even if damage has changed what it says. When a damaged one is pieced together, each sound record is kept unless another has the same code (notebook.stet). That the page notices the damage, even in a field's name, finds the records and opens them is only tested.
 - A save lays a chimney only where it says that it lies, and fixes it only if it says that too (game.stet). If it gives a chimney several places, that the page doesn't pick out the true one is only tested. The page fixes a chimney in this way only when it loads a save (app.stet). A save needn't show that a hint was read, so someone who has a chimney in its true place can mark it fixed by editing the save.
 
 That asking for a hint always ends, and without a panic, also relies on some of Stet's own library, which isn't proved.
