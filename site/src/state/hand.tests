@@ -71,6 +71,21 @@ test "the markers show what a drag would do, and it's called off by going back o
   expect desk.marker("A4") == "short" and desk.base("E4") is none
 }
 
+test "a drag may end on the grass, but can't begin there" {
+  desk = first_yard()
+  (below, beside) = (desk.pixel("B5", south: 0.8), desk.pixel("E4", east: 0.8))
+  desk.point_at("B2")
+  desk.tab.pointer_down()
+  desk.tab.point_at(board(), below.0, below.1)
+  desk.tab.pointer_up()
+  expect desk.message() == "The 3 lies south from B2."
+  desk.tab.point_at(board(), beside.0, beside.1)
+  desk.tab.pointer_down()
+  desk.point_at("A4")
+  desk.tab.pointer_up()
+  expect desk.rack() == ["3B2↓", "4"] and desk.message() == "The 3 lies south from B2."
+}
+
 test "a finger lays a chimney, whatever a second finger does, unless it's interrupted" {
   desk = first_yard()
   (base, tip, stray) = (desk.pixel("E4"), desk.pixel("A4"), desk.pixel("B1"))

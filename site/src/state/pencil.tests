@@ -104,6 +104,18 @@ test "another tab's marks arrive without putting this tab's pencil down" {
   expect first.message() == words.pencil_invitation
 }
 
+test "another tab's move leaves the study alone, changes its count and empties Undo" {
+  first = first_yard()
+  first.drag("B2", "B5")
+  first.tab.click("Pencil")
+  first.tab.click(chimney(4))
+  expect first.finding() == "The 4 has 3 open placements." and first.tab.is_enabled("Undo")
+  first_yard().click("B2")
+  wait(100ms)
+  expect first.tab.texts(css(".rack [aria-pressed=true] b")) == ["4"]
+  expect first.finding() == "The 4 has 5 open placements." and first.tab.is_disabled("Undo")
+}
+
 test "a drag or two choices strike a placement out or restore it, unless it's impossible" {
   set_time_limit(120s)
   desk = pencil_in("1")
@@ -127,6 +139,22 @@ test "a drag or two choices strike a placement out or restore it, unless it's im
   expect desk.message() == "No chimney here is 2 squares tall."
   desk.tab.click("Undo")
   expect desk.tab.is_disabled("Undo") and desk.tab.is_disabled("Start over")
+}
+
+test "a refused strike leaves the study alone, and so do Undo and Redo" {
+  desk = pencil_in("1")
+  desk.tab.click(chimney(3))
+  desk.drag("E1", "A1")
+  expect desk.message()
+    == "The 4 west from E1 is already impossible: A1 would have too much rubble."
+  expect desk.tab.texts(css(".rack [aria-pressed=true] b")) == ["3"]
+    and desk.tab.is_disabled("Undo")
+  desk.drag("A1", "E1")
+  desk.press("ctrl+z")
+  expect desk.tab.texts(css(".rack [aria-pressed=true] b")) == ["4"]
+  expect desk.finding() == "The 4 has 5 open placements."
+  desk.press("ctrl+shift+z")
+  expect desk.finding() == "The 4 has 4 open placements, and 1 struck out."
 }
 
 test "a chosen base shows the studied chimney's tips, but the distance picks the chimney" {

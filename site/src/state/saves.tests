@@ -5,7 +5,7 @@ import ../page { Desk, choose_in, first_yard, open_in, pencil_in, solved_first_y
 import ../rules/draft { Draft }
 import ../rules/game { Game }
 import ../rules/grid
-import ../rules/notebook { Notebook }
+import ../rules/notebook { Notebook, Record }
 import ../rules/samples { cell }
 import ../rules/works { LevelNumber, Works }
 
@@ -287,6 +287,25 @@ test "a move keeps the sound records of a save whose damage this tab hasn't yet 
   expect notices(open_in(desk.tab, "2027-01-08")) == [yard_notice]
 }
 
+test "of two records for one yard, a tick beats a chimney and a chimney beats a mark" {
+  var records = [
+    `"1": {"was_solved": true}`,
+    `"1": {"falls": [{"base": {"column": 4, "row": 3}, "heading": "west", "height": 4}]}`,
+    `"2": ` + json.encode(Record { marks: [:note(cell("A1"), :no_base)] }),
+    `"2": {"falls": [{"base": {"column": 0, "row": 5}, "heading": "north", "height": 5}]}`,
+  ]
+  if each(false, true) { records.swap(0, 1) }
+  if each(false, true) { records.swap(2, 3) }
+  tab = open_blank_tab()
+  tab.store(:local, "chimneys.notebook", `{"records": {` + records.join(", ") + "}}")
+  first = open_in(tab, "1")
+  expect first.rack() == ["3", "4"] and notices(first).is_empty()
+  expect tiles(tab).has("1. Potter’s Corner Solved")
+  second = open_in(tab, "2")
+  expect second.rack() == ["3", "4", "5A6↑"] and tab.count(css(".legend")) == 0
+  expect tiles(tab).has("2. Claypit Lane 1 of 3 chimneys laid")
+}
+
 test "if none of the save can be read, the page says so until the first move" {
   tab = open_blank_tab()
   tab.store(:local, "chimneys.notebook", "[oops")
@@ -502,6 +521,25 @@ test "a wrong letter in a name inside a record costs that yard, which says so, a
   expect notices(eleventh) == if code == "11" { [yard_notice] } else { [] }
   expect tab.is_visible(if code == "11" { "0 of 6 chimneys laid" } else { "1 of 6 chimneys laid" })
   eleventh.drag("I3", "B3")
+  expect tab.stored(:local, "chimneys.notebook.unread") == some(damaged)
+}
+
+// A browser has room for about five million letters, so a copy of this damage doesn't fit beside
+// the filler, though the move itself would.
+test "a move waits for room to copy the damaged text, and the page says so" {
+  set_time_limit(120s)
+  damaged = "[oops".repeat(400_000)
+  tab = open_blank_tab()
+  tab.store(:local, "chimneys.notebook", damaged)
+  tab.store(:local, "filler", damaged)
+  if each(false, true) { tab.store(:local, "chimneys.notebook.unread", "[older") }
+  first = open_in(tab, "1")
+  first.drag("E4", "A4")
+  expect tab.is_visible(failure_notice) and saved_text(tab) == damaged
+  tab.store(:local, "filler", none)
+  first.drag("E3", "B3")
+  tab.reload()
+  expect first.rack() == ["3E3←", "4E4←"]
   expect tab.stored(:local, "chimneys.notebook.unread") == some(damaged)
 }
 

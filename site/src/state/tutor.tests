@@ -169,3 +169,18 @@ test "opening, reading and closing a hint changes neither the plan nor the marks
   desk.tab.click("Undo")
   expect desk.note("B2") == "none" and desk.base("A1") == 4
 }
+
+test "P closes a hint, and turns the pencil off or on" {
+  desk = pencil_in("1")
+  desk.tab.click(chimney(4))
+  desk.tab.click("Hint")
+  expect shown(desk, ".hint h3") == "Where did the 4 fall?"
+  desk.press("p")
+  expect shown(desk, ".hint") == "" and desk.counts() == "" and not desk.tab.is_visible("Pencil on")
+  expect desk.message() == "Drag from where a chimney stood to where its tip landed."
+  desk.press("h")
+  expect shown(desk, ".hint h3") == "Where did the 4 fall?"
+  desk.press("p")
+  expect shown(desk, ".hint") == "" and desk.counts() == "12 5" and desk.tab.is_visible("Pencil on")
+  expect desk.finding() == "" and shown(desk, ".rack [aria-pressed=true]") == ""
+}

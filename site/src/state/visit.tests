@@ -1,5 +1,5 @@
 import test_tabs { open_blank_tab, open_tab, wait }
-import ../page { Desk, first_yard, solved_first_yard }
+import ../page { Desk, first_yard, open_in, solved_first_yard }
 import ../rules/grid
 
 with test_tabs
@@ -24,6 +24,19 @@ test "a solved yard leads on to the next" {
   desk = solved_first_yard()
   desk.tab.click("Next yard")
   expect desk.title() == "2. Claypit Lane" and desk.rack() == ["3", "4", "5"]
+}
+
+test "a solved daily yard leads on to a medium one" {
+  set_time_limit(120s)
+  desk = open_in(open_blank_tab(), "2027-01-08")
+  desk.tab.set_reduced_motion(true)
+  for (base, tip) in [("B2", "B5"), ("G2", "C2"), ("A8", "A3"), ("C8", "C2"), ("H5", "A5")] {
+    desk.drag(base, tip)
+  }
+
+  desk.tab.click("Next yard")
+  wait(1s)
+  expect desk.title().starts_with("Medium yard no. ") and desk.rack() == ["3", "4", "5", "6", "7"]
 }
 
 test "hints alone solve the last yard, and a fresh one follows it" {

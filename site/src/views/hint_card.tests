@@ -86,6 +86,20 @@ test "pointing at a red arrow explains it, and lays nothing" {
   expect desk.rack() == ["3", "4"]
 }
 
+test "Space lays a chimney, but the map's keys do nothing while a hint is open" {
+  desk = first_yard()
+  desk.tab.focus(board())
+  desk.press("down right down space down down down space")
+  expect desk.message() == "The 3 lies south from B2."
+  desk.press("h")
+  first_page = shown(desk, ".hint")
+  desk.tab.focus(board())
+  desk.press("up up up space")
+  expect shown(desk, ".hint") == first_page and desk.tab.is_disabled("Back")
+  desk.press("escape")
+  expect desk.rack() == ["3B2↓", "4"]
+}
+
 test "a hint that's closed, even on its last page, fixes nothing and starts again from the top" {
   desk = first_yard()
   desk.read_hint()
