@@ -74,8 +74,8 @@ spec fn is_alone(scrap: Scrap, scraps: [Scrap]) -> Bool {
   every other in scraps { other.code != scrap.code or other == scrap }
 }
 
-// Whether two records are the same but for their ticks.
-pub fn Record.has_plan_of(self, other: Record) -> Bool {
+// A tick is left out because it's kept from both tabs, whichever of their records wins.
+pub fn Record.equals_but_for_tick(self, other: Record) -> Bool {
   Record { ..self, was_solved: other.was_solved } == other
 }
 
@@ -178,6 +178,10 @@ pub fn Notebook.save(edit self, works: Works, draft: Draft) {
   } else {
     @put_last(works.code(), record)
   }
+}
+
+pub fn Notebook.set_made_at(edit self, works: Works, now: Moment) {
+  if edit @records.get(works.code()) is some(record) { record.made_at = now }
 }
 
 fn Notebook.put_last(edit self, code: Text, take record: Record) {

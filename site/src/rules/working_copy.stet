@@ -21,23 +21,32 @@ pub fn WorkingCopy.new(take found: Notebook?) -> WorkingCopy {
   }
 }
 
-pub fn WorkingCopy.change(edit self, works: Works, draft: Draft, now: Moment) {
-  claim @notebook.load(works, draft.game.puzzle) == draft and @unsaved.has(works.code())
-  claim every code, seen in old @unsaved { @unsaved.get(code) == some(seen) }
+// A move on its way to the save. Write its notebook, and then `finish` gives the tab's copy back.
+pub type PendingMove { moved: WorkingCopy, works: Works, now: Moment }
 
-  is_waiting = @unsaved.has(works.code())
-  if not is_waiting { @unsaved[works.code()] = @notebook.record_for(works) }
+pub fn WorkingCopy.with_move(take self, works: Works, draft: Draft, now: Moment) -> PendingMove {
+  claim result.moved.notebook.load(works, draft.game.puzzle) == draft
+    and result.moved.unsaved.has(works.code())
+  claim every code, seen in old @unsaved { result.moved.unsaved.get(code) == some(seen) }
+
+  was_unsaved = @unsaved.has(works.code())
+  if not was_unsaved { @unsaved[works.code()] = @notebook.record_for(works) }
   @notebook.save(works, draft)
 
-  // Even a move back to the plan that's in the save has to show that it's the later one.
-  if is_waiting { @note_waiting(works, now) }
+  // A move in a yard that was unsaved carries its time even if it's saved at once. It may be back
+  // to the plan that's in the save, and then nothing else shows another tab that it's new.
+  if was_unsaved { @notebook.set_made_at(works, now) }
+  PendingMove { moved: self, works, now }
 }
 
-pub fn WorkingCopy.note_waiting(edit self, works: Works, now: Moment) {
-  if edit @notebook.records.get(works.code()) is some(record) { record.made_at = now }
-}
+pub fn PendingMove.notebook(self) -> read Notebook { @moved.notebook }
 
-pub fn WorkingCopy.note_saved(edit self) { (@is_save_unreadable, @unsaved) = (false, Map()) }
+// A move that wasn't saved stays in the copy, with its time, until a later one is.
+pub fn PendingMove.finish(take self, was_saved: Bool) -> WorkingCopy {
+  if was_saved { return WorkingCopy(@moved.notebook) }
+  @moved.notebook.set_made_at(@works, @now)
+  @moved
+}
 
 // Takes in what other tabs have saved. If none of the save can be read, this tab keeps what it has.
 pub fn WorkingCopy.take_up(edit self, take found: Notebook?) {
@@ -59,7 +68,8 @@ fn WorkingCopy.merged_with(self, saved: Notebook) -> Notebook {
   // An unsaved plan is kept unless another tab has changed its yard.
   claim every code, seen in @unsaved {
     if saved.records.get(code) is none or saved.records.get(code) == some(seen) {
-      result.records.get(code) is some(record) and record.has_plan_of(@notebook.records[code])
+      result.records.get(code) is some(record)
+        and record.equals_but_for_tick(@notebook.records[code])
     }
   }
 
@@ -97,10 +107,10 @@ fn WorkingCopy.keeps(self, code: Text, mine: Record, saved: Notebook) -> Bool {
   if @unsaved.get(code) is some(seen) { not is_later(theirs, mine, seen) } else { theirs == mine }
 }
 
-// A plan that has reached the save since this tab's move is the later one, unless it had to wait
-// too. Damage isn't a new plan.
+// A plan that has reached the save since this tab's move is the later one, unless it was unsaved
+// for a time too. Damage isn't a new plan.
 fn is_later(theirs: Record, mine: Record, seen: Record) -> Bool {
-  if theirs.is_lost or theirs.has_plan_of(seen) { return false }
+  if theirs.is_lost or theirs.equals_but_for_tick(seen) { return false }
   not (theirs.made_at is some(their_time)
     and mine.made_at is some(my_time)
     and their_time < my_time)

@@ -27,10 +27,9 @@ fn move_in(
 ) {
   _ = tasks.sleep(1s)
   tab.take_up(save)
-  tab.change(works, draft, Clock.now())
-  if is_full { return tab.note_waiting(works, Clock.now()) }
-  save = json.decode<Notebook>(json.encode(tab.notebook))
-  tab.note_saved()
+  move = tab.with_move(works, draft, Clock.now())
+  if not is_full { save = json.decode<Notebook>(json.encode(move.notebook())) }
+  tab = move.finish(not is_full)
 }
 
 type Plan = cleared | marked | finished
@@ -65,7 +64,7 @@ test "a yard's save has the latest of the plans that were saved, and any tick" (
   }
 }
 
-test "of two plans that both had to wait, the later wins, whichever tab saves first" {
+test "of two plans that were both unsaved, the later wins, whichever tab saves first" {
   (shared, other) = (Works.numbered(1), Works.numbered(2))
   var save = Notebook {}, tabs = List.filled(2, WorkingCopy(Notebook {}))
   move_in(edit tabs[0], edit save, shared, solved(shared), is_full: true)

@@ -8,6 +8,7 @@ import ../rules/working_copy { WorkingCopy }
 import ../rules/works { Works }
 
 const notebook_key = "chimneys.notebook"
+const damaged_copy_key = "{notebook_key}.unread"
 
 // This slot only writes, and says when it can't. After that, its value ignores other tabs.
 live writer = storage.slot(notebook_key, Notebook {}, from_text: read_sound<Notebook>)
@@ -32,13 +33,23 @@ pub fn load(works: Works, take puzzle: Puzzle) -> Draft { @latest.load(works, pu
 
 pub fn save(works: Works, draft: Draft) {
   read_again()
-  keep_damage_aside()
-  now = Clock.now()
-  @working.change(works, draft, now)
-  @writer.set(@working.notebook)
-  if @writer.has_failed { return @working.note_waiting(works, now) }
-  @working.note_saved()
+  move = @working.with_move(works, draft, Clock.now())
+  @working = move.finish(write(move.notebook()))
+}
+
+// Returns false if the notebook couldn't be saved, and the slot then shows its notice.
+fn write(notebook: Notebook) -> Bool {
+  // It's the slot that holds a move back when there's no room for this copy, since it saves nothing
+  // over damaged text that has none. The copy is made here only so that it replaces an older one,
+  // which the slot's own wouldn't.
+  if @known_text is some(text) and read_sound<Notebook>(text) is none {
+    _ = Storage.set(:local, damaged_copy_key, text)
+  }
+
+  @writer.set(notebook)
+  if @writer.has_failed { return false }
   @known_text = stored_text()
+  true
 }
 
 fn stored_text() -> Text? { Storage.get(:local, notebook_key) }
@@ -51,12 +62,6 @@ fn read_again() {
   if stored_text() == @known_text { return }
   @known_text = stored_text()
   @working.take_up(read_save(@known_text))
-}
-
-// The slot saves nothing over damaged text that has no copy, but it wouldn't replace an older copy.
-fn keep_damage_aside() {
-  text = @known_text else return
-  if read_sound<Notebook>(text) is none { _ = Storage.set(:local, "{notebook_key}.unread", text) }
 }
 
 pub fn last_opened() -> Works { works.from_code(@bookmark.value) else :numbered(1) }

@@ -46,8 +46,7 @@ fn open(works: Works, take draft: Draft) {
 }
 
 // Takes up another tab's moves in this yard, which would otherwise be lost at this tab's next one.
-// It's a task so that it waits for a move to be saved. The slot's own handler can run in the middle
-// of saving, when the notebook doesn't yet have that move.
+// This tab's own moves restart it too, but by then the notebook has them, so nothing is reopened.
 task catch_up {
   restart on saves.latest
 
