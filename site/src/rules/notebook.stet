@@ -6,7 +6,6 @@ import ./fall { Fall }
 import ./game { Game }
 import ./marks { Mark }
 import ./puzzle { Puzzle }
-import ./salvage { Scrap }
 import ./works { Works, a_code_reads_back, from_code }
 
 pub data Record {
@@ -27,60 +26,9 @@ pub Record is Json
 pub data Notebook { records: Map<Text, Record> = Map() }
 pub Notebook is Json
 
-// Returns none if the text is damaged. A name that no version has written is damage, since skipping
-// it would quietly give its field the default.
-pub fn read_sound<T: Json + Owned>(text: Str) -> T? {
-  json.decode_saved<T>(text) catch _ { return none }
-}
-
-// A damaged record costs only its own yard. Returns none if none of the save can be read.
-pub fn from_text(save: Str) -> Notebook? {
-  claim if read_sound<Notebook>(save) is some(whole) { identical(result, some(whole)) }
-
-  if read_sound<Notebook>(save) is some(whole) { return whole }
-  if salvage.by_structure(save) is some(scraps) { return piece_together(scraps) }
-  found = piece_together(salvage.by_codes(save))
-  if found.records.all((_, record) => record.is_lost) { none } else { found }
-}
-
-fn piece_together(scraps: [Scrap]) -> Notebook {
-  // A sound record is kept, whatever is in those with other codes.
-  claim every scrap in scraps {
-    if read_sound<Record>(scrap.text) is some(record) and is_alone(scrap, scraps) {
-      result.records.get(scrap.code) == some(record)
-    }
-  }
-
-  var records = Map<Text, Record>()
-  for at, scrap in scraps {
-    invariant every code, _ in records { scraps[..at].any(it => it.code == code) }
-    invariant every done in scraps[..at] {
-      if read_sound<Record>(done.text) is some(sound) and is_alone(done, scraps) {
-        records.get(done.code) == some(sound)
-      }
-    }
-
-    record = read_sound<Record>(scrap.text) else Record { is_lost: true }
-
-    // Damage can look like another yard's code, and mustn't wipe out that yard's record.
-    if records.get(scrap.code) is some(rival) and rival.worth() >= record.worth() { continue }
-    records[scrap.code] = record
-  }
-
-  Notebook { records }
-}
-
-spec fn is_alone(scrap: Scrap, scraps: [Scrap]) -> Bool {
-  every other in scraps { other.code != scrap.code or other == scrap }
-}
-
 // A tick is left out because it's kept from both tabs, whichever of their records wins.
 pub fn Record.equals_but_for_tick(self, other: Record) -> Bool {
   Record { ..self, was_solved: other.was_solved } == other
-}
-
-fn Record.worth(self) -> (Bool, Int, Int, Bool) {
-  (@was_solved, @falls.size, @marks.size, not @is_lost)
 }
 
 pub fn Notebook.record_for(self, works: Works) -> Record {

@@ -2,8 +2,9 @@
 // whether the sound is off.
 import storage
 import ../rules/draft { Draft }
-import ../rules/notebook { Notebook, from_text, read_sound }
+import ../rules/notebook { Notebook }
 import ../rules/puzzle { Puzzle }
+import ../rules/salvage { from_text, read_sound }
 import ../rules/working_copy { WorkingCopy }
 import ../rules/works { Works }
 
