@@ -26,15 +26,3 @@ pub fn Aim.fall(self) -> Fall? {
 }
 
 pub fn are_in_line(a: Cell, b: Cell) -> Bool { a.column == b.column or a.row == b.row }
-
-test "aiming at a fall's tip gives that fall" (fall: Fall) {
-  tip = grid.all_cells(10).first_where(cell => fall.loads_on(cell) == 1) else return
-  expect aim_at(fall.base, tip)?.fall() == some(fall)
-}
-
-test "a crooked drag follows the way that it mostly went" {
-  base = Cell { column: 4, row: 4 }
-  expect aim_at(base, Cell { column: 5, row: 0 }) == some(Aim { base, heading: :north, length: 4 })
-  expect aim_at(base, Cell { column: 1, row: 6 }) == some(Aim { base, heading: :west, length: 3 })
-  expect aim_at(base, base) is none
-}

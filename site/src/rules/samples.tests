@@ -13,6 +13,11 @@ pub fn fall_of(height: Height, base: Str, heading: Heading) -> Fall {
   Fall { base: cell(base), heading, height }
 }
 
+// Returns none if the tip is off even the largest map.
+pub fn tip_of(fall: Fall) -> Cell? {
+  grid.all_cells(grid.longest_side).first_where(square => fall.loads_on(square) == 1)
+}
+
 pub fn yard_of(map: Str, heights: [Height]) -> Yard {
   yard.read_map(map, heights) else panic("the map can't be read")
 }

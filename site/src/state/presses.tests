@@ -1,19 +1,19 @@
 import test_tabs { css, open_blank_tab, wait }
-import ../page { Desk, Pointer, choose_in, first_yard, open_in }
+import ../page { Desk, Pointer, choose_in, first_yard, open_yard }
 
 with test_tabs
 
 test "a double click on a tile in Yards opens its yard and lifts nothing, but a separate one lifts" {
   set_time_limit(120s)
   pointer = each(Pointer.all)
-  eleventh = open_in(open_blank_tab(), "11")
+  eleventh = open_yard("11")
   tab = eleventh.tab
   eleventh.drag("H7", "E7")
   base = eleventh.over("H7")
   choose_in(tab, 1).tab.click("Yards")
   eleventh.press_at(pointer, base, is_double: true)
   expect eleventh.title() == "11. Fletton Sidings" and eleventh.rack()[0] == "3H7←"
-  expect open_in(open_blank_tab(), "11").rack()[0] == "3H7←"
+  expect open_yard("11").rack()[0] == "3H7←"
   wait(1s)
   eleventh.press_at(pointer, base)
   expect eleventh.message() == "The 3 is off the map again."
@@ -74,7 +74,7 @@ fn put_up(desk: Desk, cover: Cover, has_pencil: Bool) -> List<(F64, F64)> {
 test "whatever a click or a tap uncovers, a double one saves just what a single one does" {
   set_time_limit(120s)
   (cover, pointer) = (each(Cover.all), each(Pointer.all))
-  desk = Desk { tab: open_blank_tab(), side: 5 }
+  desk = Desk(open_blank_tab(), "1")
   desk.tab.set_reduced_motion(true)
   if pointer == :finger { desk.tab.resize(390, 664) }
 

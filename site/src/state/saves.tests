@@ -1,10 +1,9 @@
 import json
 import random
 import test_tabs { BrowserTab, css, open_blank_tab, open_tab, wait }
-import ../page { Desk, choose_in, first_yard, open_in, pencil_in, solved_first_yard }
+import ../page { Desk, choose_in, first_yard, open_in, open_yard, pencil_in, solved_first_yard }
 import ../rules/draft { Draft }
 import ../rules/game { Game }
-import ../rules/grid
 import ../rules/notebook { Notebook, Record }
 import ../rules/samples { cell }
 import ../rules/works { LevelNumber, Works }
@@ -27,7 +26,7 @@ test "each yard's plan outlasts a reload, and a fixed chimney is still fixed" {
 
 test "the page opens at the yard that was open last" {
   open_tab("/?yard=7").close()
-  desk = Desk { tab: open_tab("/"), side: 8 }
+  desk = Desk(open_tab("/"), "7")
   expect desk.title() == "7. Tilers’ Field" and desk.tab.address() == "/?yard=7"
 }
 
@@ -42,7 +41,7 @@ test "a solved yard stays ticked off after it's started over" {
 
 test "two tabs on one yard build on each other's moves, and leave a third's yard alone" {
   (first, second) = (first_yard(), first_yard())
-  third = Desk { tab: open_tab("/?yard=2"), side: 6 }
+  third = open_yard("2")
   third.drag("A6", "A1")
   first.drag("E4", "A4")
   wait(100ms)
@@ -55,7 +54,7 @@ test "two tabs on one yard build on each other's moves, and leave a third's yard
 }
 
 test "the game can be played when the save is unreadable, or nothing can be saved" {
-  desk = Desk { tab: open_blank_tab(), side: 5 }
+  desk = Desk(open_blank_tab(), "1")
   desk.tab.store(:local, "chimneys.notebook", "[oops")
   desk.tab.set_storage_full(true)
   desk.tab.visit("/")
@@ -85,7 +84,7 @@ const first_notebook = """
   """
 
 test "a save from the first version still opens in its own yards, and can be finished" {
-  desk = Desk { tab: open_blank_tab(), side: 8 }
+  desk = Desk(open_blank_tab(), "2027-01-08")
   desk.tab.store(:local, "chimneys.notebook", first_notebook)
   desk.tab.store(:local, "chimneys.bookmark", `"2027-01-08"`)
   desk.tab.visit("/")
@@ -144,7 +143,7 @@ test "every kind of move is saved as soon as it's made" {
 
 test "another tab's move closes a hint in its yard, and leaves one in another yard open" {
   (mover, reader) = (first_yard(), first_yard())
-  elsewhere = Desk { tab: open_tab("/?yard=2"), side: 6 }
+  elsewhere = open_yard("2")
   elsewhere.take_hint()
   elsewhere.tab.click("Hint")
   reader.read_hint()
@@ -376,7 +375,7 @@ const failure_notice = "Your changes couldn't be saved on this device."
 
 test "once there's room, the next move saves what couldn't be, and keeps another tab's yard" {
   set_time_limit(120s)
-  eleventh = open_in(open_blank_tab(), "11")
+  eleventh = open_yard("11")
   tab = eleventh.tab
   eleventh.drag("G1", "G7")
   tab.set_storage_full(true)
@@ -399,7 +398,7 @@ test "once there's room, the next move saves what couldn't be, and keeps another
 }
 
 test "the notice comes back if saving fails again" {
-  (desk, other) = (first_yard(), open_in(open_blank_tab(), "2"))
+  (desk, other) = (first_yard(), open_yard("2"))
   for _ in 0..2 {
     desk.tab.set_storage_full(true)
     desk.drag("E4", "A4")
@@ -439,8 +438,7 @@ fn move_on(desk: Desk, take draft: Draft, is_note: Bool) -> Draft {
 
   fall = draft.game.puzzle.answer.first_where(it => not draft.game.falls().has(it))
     else panic("it's solved")
-  tip = grid.all_cells(10).first_where(it => fall.loads_on(it) == 1) else panic("it has no tip")
-  desk.drag(fall.base.name(), tip.name())
+  desk.drag_along(fall)
   draft.place(fall)
   draft
 }
@@ -497,7 +495,7 @@ test "a wrong letter in a name outside the records costs no yard, and the text i
   eleventh = two_yards_begun()
   damaged = misspell(eleventh.tab, `{`, "records", "recorts")
   expect eleventh.base("G1") == 6
-  other = open_in(open_blank_tab(), "1")
+  other = open_yard("1")
   expect other.tab.is_visible("Next yard") and tiles(other.tab).has("1. Potter’s Corner Solved")
   other.tab.close()
   eleventh.drag("I3", "B3")

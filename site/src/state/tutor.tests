@@ -1,20 +1,18 @@
-import test_tabs { css }
+import test_tabs
 import ../page { Desk, chimney, pencil_in }
 import ../picture/colors
 
 with test_tabs
 
-fn shown(desk: Desk, selector: Str) -> Text { desk.tab.texts(css(selector)).join(" ") }
-
-// Reads the open hint to its last page, and gives its running count.
-fn read_on(desk: Desk) -> Text {
-  while desk.tab.is_visible("Rule them out") { desk.tab.click("Rule them out") }
-  shown(desk, ".ledger dd")
+// The running count on the open hint's last page.
+fn final_ledger(desk: Desk) -> Text {
+  desk.read_on()
+  desk.shown(".ledger dd")
 }
 
 fn is_studied(desk: Desk, height: Int) -> Bool {
   desk.finding().starts_with("The {height} has")
-    and shown(desk, ".rack [aria-pressed=true] b") == "{height}"
+    and desk.shown(".rack [aria-pressed=true] b") == "{height}"
 }
 
 fn lay(desk: Desk, from: Str, to: Str) {
@@ -27,17 +25,17 @@ test "Hint and H are about the studied chimney, which is still studied when the 
   desk = pencil_in("11")
   desk.tab.click(chimney(6))
   desk.tab.click("Hint")
-  expect shown(desk, ".hint h3") == "Where did the 6 fall?"
-  expect read_on(desk) == "400 −332 −21 −30 −15 −1 1"
-  expect shown(desk, ".argument") == "Only one placement is left. The 6 fell south from G1."
+  expect desk.shown(".hint h3") == "Where did the 6 fall?"
+  expect final_ledger(desk) == "400 −332 −21 −30 −15 −1 1"
+  expect desk.shown(".argument") == "Only one placement is left. The 6 fell south from G1."
   desk.tab.click("Close the hint")
   expect desk.rack().size == 6
     and desk.tab.is_visible("0 of 6 chimneys laid")
     and is_studied(desk, 6)
   desk.tab.click(chimney(7))
   desk.press("h")
-  expect read_on(desk) == "400 −356 −9 −26 −7 −1 1"
-  expect shown(desk, ".argument") == "Only one placement is left. The 7 fell west from I3."
+  expect final_ledger(desk) == "400 −356 −9 −26 −7 −1 1"
+  expect desk.shown(".argument") == "Only one placement is left. The 7 fell west from I3."
 }
 
 test "with nothing studied, or the pencil turned off, the hint is the usual one" {
@@ -48,7 +46,7 @@ test "with nothing studied, or the pencil turned off, the hint is the usual one"
   }
 
   desk.read_hint()
-  expect shown(desk, ".argument") == "Only one placement is left. The 8 fell north from C9."
+  expect desk.shown(".argument") == "Only one placement is left. The 8 fell north from C9."
 }
 
 test "with a marker studied, the hint is the usual one" {
@@ -56,8 +54,8 @@ test "with a marker studied, the hint is the usual one" {
   desk.click("A3")
   expect desk.message().starts_with("Studying A3.")
   desk.read_hint()
-  expect shown(desk, ".argument") == "Only one placement is left. The 7 fell west from H3."
-  expect shown(desk, ".detour") == ""
+  expect desk.shown(".argument") == "Only one placement is left. The 7 fell west from H3."
+  expect desk.shown(".detour") == ""
 }
 
 test "a study that began with a strike counts, and one Undo takes back the fix and what it erased" {
@@ -65,8 +63,8 @@ test "a study that began with a strike counts, and one Undo takes back the fix a
   desk = pencil_in("1")
   desk.drag("B2", "B5")
   desk.tab.click("Hint")
-  expect read_on(desk) == "100 −80 −5 −3 −11 1"
-  expect shown(desk, ".argument")
+  expect final_ledger(desk) == "100 −80 −5 −3 −11 1"
+  expect desk.shown(".argument")
     == "Only one placement is left. The 3 fell south from B2. You had ruled that out."
   desk.tab.click("Fix it there")
   expect desk.rack()[0].ends_with("3B2↓") and desk.finding() == "The 3 has 12 open placements."
@@ -80,14 +78,14 @@ test "a hint moves a studied chimney that's wrong, and the next one is about ano
   lay(desk, "A1", "D1")
   desk.tab.click(chimney(3))
   desk.tab.click("Hint")
-  expect shown(desk, ".hint h3") == "Where did the 3 fall?"
-    and read_on(desk) == "100 −80 −5 −3 −11 1"
-  expect shown(desk, ".footing") == "The hint sets aside the 3, which you don’t have right yet."
+  expect desk.shown(".hint h3") == "Where did the 3 fall?"
+    and final_ledger(desk) == "100 −80 −5 −3 −11 1"
+  expect desk.shown(".footing") == "The hint sets aside the 3, which you don’t have right yet."
   desk.tab.click("Fix it there")
   expect desk.base("B2") == 3 and desk.base("A1") is none and is_studied(desk, 3)
   expect desk.message() == "The 3 is fixed south from B2."
   desk.read_hint()
-  expect shown(desk, ".hint h3") == "Where did the 4 fall?"
+  expect desk.shown(".hint h3") == "Where did the 4 fall?"
   desk.tab.click("Fix it there")
   expect desk.tab.is_visible("Solved. Stand well back!")
 }
@@ -97,10 +95,10 @@ test "a hint builds on a studied chimney that's right" {
   lay(desk, "E4", "A4")
   desk.tab.click(chimney(4))
   desk.tab.click("Hint")
-  expect shown(desk, ".hint h3") == "Where did the 3 fall?"
-  expect shown(desk, ".footing") == "The hint builds on the 4, which you have right."
-  expect shown(desk, ".detour") == ""
-  expect read_on(desk) == "100 −80 −5 −6 −3 −5 1"
+  expect desk.shown(".hint h3") == "Where did the 3 fall?"
+  expect desk.shown(".footing") == "The hint builds on the 4, which you have right."
+  expect desk.shown(".detour") == ""
+  expect final_ledger(desk) == "100 −80 −5 −6 −3 −5 1"
 }
 
 test "a hint about the studied chimney builds on those that are right" {
@@ -108,13 +106,13 @@ test "a hint about the studied chimney builds on those that are right" {
   lay(desk, "H3", "A3")
   lay(desk, "G9", "G1")
   desk.tab.click("Hint")
-  expect shown(desk, ".hint h3") == "Where did the 9 fall?"
+  expect desk.shown(".hint h3") == "Where did the 9 fall?"
   desk.tab.click("Close the hint")
   desk.tab.click(chimney(6))
   desk.tab.click("Hint")
-  expect shown(desk, ".footing") == "The hint builds on the 7 and the 8, which you have right."
-  expect read_on(desk) == "400 −316 −16 −22 −34 −4 −7 1"
-  expect shown(desk, ".argument") == "Only one placement is left. The 6 fell north from F10."
+  expect desk.shown(".footing") == "The hint builds on the 7 and the 8, which you have right."
+  expect final_ledger(desk) == "400 −316 −16 −22 −34 −4 −7 1"
+  expect desk.shown(".argument") == "Only one placement is left. The 6 fell north from F10."
 }
 
 test "a hint that can't pin the studied chimney down yet says so on each page, and a later one can" {
@@ -123,17 +121,17 @@ test "a hint that can't pin the studied chimney down yet says so on each page, a
   desk.tab.click("Hint")
   why =
     "A hint can’t pin the 3 down until you have more chimneys right, so this one is about the 5."
-  expect shown(desk, ".hint h3") == "Where did the 5 fall?"
+  expect desk.shown(".hint h3") == "Where did the 5 fall?"
   while desk.tab.is_visible("Rule them out") {
-    expect shown(desk, ".detour") == why
+    expect desk.shown(".detour") == why
     desk.tab.click("Rule them out")
   }
 
-  expect shown(desk, ".detour") == why
+  expect desk.shown(".detour") == why
   desk.tab.click("Fix it there")
   expect is_studied(desk, 3)
   desk.tab.click("Hint")
-  expect shown(desk, ".hint h3") == "Where did the 3 fall?" and shown(desk, ".detour") == ""
+  expect desk.shown(".hint h3") == "Where did the 3 fall?" and desk.shown(".detour") == ""
 }
 
 test "a studied chimney that's laid in a wrong place may not be pinned down either" {
@@ -141,9 +139,9 @@ test "a studied chimney that's laid in a wrong place may not be pinned down eith
   lay(desk, "A2", "F2")
   desk.tab.click(chimney(5))
   desk.tab.click("Hint")
-  expect shown(desk, ".detour")
+  expect desk.shown(".detour")
     == "A hint can’t pin the 5 down until you have more chimneys right, so this one is about the 8."
-  expect shown(desk, ".footing") == "The hint sets aside the 5, which you don’t have right yet."
+  expect desk.shown(".footing") == "The hint sets aside the 5, which you don’t have right yet."
 }
 
 test "Escape closes a hint and ends the study too" {
@@ -174,13 +172,13 @@ test "P closes a hint, and turns the pencil off or on" {
   desk = pencil_in("1")
   desk.tab.click(chimney(4))
   desk.tab.click("Hint")
-  expect shown(desk, ".hint h3") == "Where did the 4 fall?"
+  expect desk.shown(".hint h3") == "Where did the 4 fall?"
   desk.press("p")
-  expect shown(desk, ".hint") == "" and desk.counts() == "" and not desk.tab.is_visible("Pencil on")
+  expect desk.shown(".hint") == "" and desk.counts() == "" and not desk.tab.is_visible("Pencil on")
   expect desk.message() == "Drag from where a chimney stood to where its tip landed."
   desk.press("h")
-  expect shown(desk, ".hint h3") == "Where did the 4 fall?"
+  expect desk.shown(".hint h3") == "Where did the 4 fall?"
   desk.press("p")
-  expect shown(desk, ".hint") == "" and desk.counts() == "12 5" and desk.tab.is_visible("Pencil on")
-  expect desk.finding() == "" and shown(desk, ".rack [aria-pressed=true]") == ""
+  expect desk.shown(".hint") == "" and desk.counts() == "12 5" and desk.tab.is_visible("Pencil on")
+  expect desk.finding() == "" and desk.shown(".rack [aria-pressed=true]") == ""
 }

@@ -1,6 +1,5 @@
 import test_tabs { open_blank_tab, open_tab, wait }
-import ../page { Desk, first_yard, open_in, solved_first_yard }
-import ../rules/grid
+import ../page { Desk, first_yard, open_in, open_yard, solved_first_yard }
 
 with test_tabs
 
@@ -13,7 +12,7 @@ test "choosing a yard opens it with nothing left over from the last, and Back re
   desk.tab.click("5. Canal Wharf")
   expect desk.title() == "5. Canal Wharf" and desk.tab.address() == "/?yard=5"
   expect desk.rack() == ["3", "4", "5", "6"] and desk.tab.is_disabled("Undo")
-  wharf = Desk { ..desk, side: 7 }
+  wharf = Desk(desk.tab, "5")
   wharf.drag("B1", "B7")
   expect wharf.base("B1") == 6 and wharf.marker("B7") == "exact" and wharf.marker("B2") == "short"
   desk.tab.back()
@@ -28,7 +27,7 @@ test "a solved yard leads on to the next" {
 
 test "a solved daily yard leads on to a medium one" {
   set_time_limit(120s)
-  desk = open_in(open_blank_tab(), "2027-01-08")
+  desk = open_yard("2027-01-08")
   desk.tab.set_reduced_motion(true)
   for (base, tip) in [("B2", "B5"), ("G2", "C2"), ("A8", "A3"), ("C8", "C2"), ("H5", "A5")] {
     desk.drag(base, tip)
@@ -41,7 +40,7 @@ test "a solved daily yard leads on to a medium one" {
 
 test "hints alone solve the last yard, and a fresh one follows it" {
   set_time_limit(120s)
-  desk = Desk { tab: open_tab("/?yard=12"), side: 10 }
+  desk = open_yard("12")
   desk.tab.set_reduced_motion(true)
   for _ in 0..7 { desk.take_hint() }
   expect desk.tab.is_visible("Not a shed was touched.")
@@ -51,23 +50,18 @@ test "hints alone solve the last yard, and a fresh one follows it" {
 }
 
 test "a fresh yard's link opens the same yard in the browser as the rules make" {
-  desk = Desk { tab: open_tab("/?yard=small-77"), side: 6 }
+  desk = Desk(open_tab("/?yard=small-77"), "small-77")
   expect desk.tab.is_visible("Surveying the yard…")
   wait(1s)
   expect desk.title() == "Small yard no. 77"
-  for fall in Works.fresh(:small, 77).puzzle().answer {
-    tip = grid.all_cells(6).first_where(cell => fall.loads_on(cell) == 1)
-      else panic("it has no tip")
-    desk.drag(fall.base.name(), tip.name())
-  }
-
+  for fall in Works.fresh(:small, 77).puzzle().answer { desk.drag_along(fall) }
   expect desk.tab.is_visible("Solved. Stand well back!")
 }
 
 test "today's yard goes by the player's own date" {
-  desk = Desk { tab: open_blank_tab(), side: 5 }
-  desk.tab.set_time_zone("Pacific/Honolulu")
-  desk.tab.visit("/")
+  tab = open_blank_tab()
+  tab.set_time_zone("Pacific/Honolulu")
+  desk = open_in(tab, "1")
   desk.tab.click("Yards")
   desk.tab.click("Today’s yard")
   wait(1s)
@@ -75,7 +69,7 @@ test "today's yard goes by the player's own date" {
 }
 
 test "a broken link opens another yard, and says so" {
-  desk = Desk { tab: open_tab("/?yard=13"), side: 5 }
+  desk = Desk(open_tab("/?yard=13"), "1")
   expect desk.title() == "1. Potter’s Corner"
   expect desk.tab.is_visible("That link doesn’t name a yard, so here’s another.")
 }
@@ -120,7 +114,7 @@ test "a broken link says so, even if the yard that opens in its place is solved"
 test "a link is called broken just when it is, whatever yard was open last" {
   set_time_limit(120s)
   (last, hints) = each(("1", 0), ("1", 1), ("1", 2), ("small-77", 3))
-  desk = Desk { tab: open_tab("/?yard={last}"), side: 5 }
+  desk = open_yard(last)
   desk.tab.set_reduced_motion(true)
   wait(1s)
   for _ in 0..hints { desk.take_hint() }

@@ -231,9 +231,8 @@ test "a marker can be studied by touch alone, and by the keyboard alone" {
 type Deed = lay | lift | explain | turn_left | turn_right
 
 fn ready_for(deed: Deed, browser: Str) -> Desk {
-  desk = Desk { tab: open_blank_tab(browser: browser), side: 5 }
+  desk = open_in(open_blank_tab(browser: browser), "1")
   desk.tab.set_reduced_motion(true)
-  desk.tab.visit("/")
   desk.drag("B2", "B5")
   if deed == :explain { desk.tab.click("Hint") }
   if deed is :turn_left | :turn_right { desk.drag("E4", "A4") }

@@ -1,7 +1,6 @@
 import random
 import test_tabs { BrowserTab, css, open_blank_tab, wait }
-import ../page { Desk, chimney, open_in, pencil_in }
-import ../rules/grid
+import ../page { Desk, chimney, open_in, open_yard, pencil_in }
 import ../rules/works { from_code }
 
 with test_tabs
@@ -16,7 +15,7 @@ fn unfinished(desk: Desk) -> List<Text> {
 }
 
 test "a fresh yard that has been begun can be found again in Yards" {
-  large = open_in(open_blank_tab(), "large-7")
+  large = open_yard("large-7")
   expect unfinished(large).is_empty()
   large.drag("E6", "J6")
   large.tab.visit("/?yard=2")
@@ -71,7 +70,7 @@ test "marks reach a second tab, outlast a reload, and make a yard unfinished unt
 }
 
 test "a yard that has been solved isn't listed again" {
-  small = open_in(open_blank_tab(), "small-3")
+  small = open_yard("small-3")
   small.tab.set_reduced_motion(true)
   small.drag("D5", "A5")
   small.drag("B4", "F4")
@@ -98,7 +97,7 @@ test "a record that no yard would open isn't listed" {
 
 // A tab that was asleep hears of a move and its undoing as one save.
 test "another tab's save that changes only the order is taken up" {
-  desk = open_in(open_blank_tab(), "1")
+  desk = open_yard("1")
   store_begun(desk.tab, ["large-7", "large-8"])
   entries = [8, 7].map(seed => "Large yard no. {seed} 1 of 6 chimneys laid")
   expect unfinished(desk) == entries
@@ -141,12 +140,7 @@ fn play_in(tab: BrowserTab, code: Str, edit memory: Memory, edit rng: random.Rng
   before = memory.laid
   memory.laid = if rng.below(5) == 0 { 0 } else { min(before + rng.below(3), answer.size) }
   if memory.laid < before { tab.click("Start over") }
-  for fall in answer[min(before, memory.laid)..memory.laid] {
-    tip = grid.all_cells(10).first_where(cell => fall.loads_on(cell) == 1)
-      else panic("it has no tip")
-    desk.drag(fall.base.name(), tip.name())
-  }
-
+  for fall in answer[min(before, memory.laid)..memory.laid] { desk.drag_along(fall) }
   memory.rack = desk.rack()
   if memory.laid == answer.size { memory.was_solved = true }
   memory.laid != before
