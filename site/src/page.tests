@@ -189,6 +189,17 @@ pub fn Desk.step_through(self) -> List<Text> {
   names
 }
 
+// What's said under the title about a link or a save.
+pub fn Desk.notices(self) -> List<Text> { @tab.texts(css("aside h2 + p[role=status]")) }
+
+// What Yards says of each yard, in no telling order.
+pub fn tiles(tab: BrowserTab) -> List<Text> {
+  tab.click("Yards")
+  texts = tab.texts(css(".tile"))
+  tab.click("Close")
+  texts.sorted()
+}
+
 // ---- Reading the canvas
 
 pub fn Desk.color(self, name: Str, east: F64 = 0.0, south: F64 = 0.0) -> Color {

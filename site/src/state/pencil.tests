@@ -1,5 +1,5 @@
 import json
-import test_tabs { css, open_blank_tab, wait }
+import test_tabs { css, wait }
 import ../page { chimney, first_yard, open_in, pencil_in, solved_first_yard }
 import ../picture/colors
 import ../rules/draft { Draft }
@@ -7,6 +7,7 @@ import ../rules/fall { all_falls }
 import ../rules/game { Game }
 import ../rules/notebook { Notebook }
 import ../rules/works { Works }
+import ../stored { tab_with_save }
 
 with test_tabs
 
@@ -199,8 +200,7 @@ test "with every placement in the largest yard struck and every square noted, pl
   expect draft.marks.size == 279
   for cell in grid.all_cells(10) { _ = draft.turn_note(cell) }
   notebook.save(works, draft)
-  tab = open_blank_tab()
-  tab.store(:local, "chimneys.notebook", json.encode(notebook))
+  tab = tab_with_save(json.encode(notebook))
   desk = open_in(tab, "12")
   desk.press("p")
   desk.tab.click(chimney(3))

@@ -1,5 +1,6 @@
 import test_tabs { css, open_blank_tab, wait }
 import ../page { Desk, Pointer, choose_in, first_yard, open_yard }
+import ../stored { save_key }
 
 with test_tabs
 
@@ -28,7 +29,7 @@ test "a double click on the last Rule them out shows the conclusion, and a separ
   desk.press_at(pointer, desk.across("Rule them out"), is_double: true)
   expect desk.tab.texts(css(".argument"))
     == ["Only one placement is left. The 4 fell west from E4."]
-  expect desk.tab.stored(:local, "chimneys.notebook") is none
+  expect desk.tab.stored(:local, save_key) is none
   wait(1s)
   desk.press_at(pointer, desk.across("Fix it there"))
   expect desk.rack() == ["3", "4E4←"]
@@ -40,7 +41,7 @@ type Cover = yards | help | notice | last_page | conclusion | close_button | fin
 // Begins yard 1 afresh, lays the 3 and puts a cover up. Gives the points at which to press that.
 fn put_up(desk: Desk, cover: Cover, has_pencil: Bool) -> List<(F64, F64)> {
   tab = desk.tab
-  tab.store(:local, "chimneys.notebook", none)
+  tab.store(:local, save_key, none)
   tab.visit("/?yard=1")
   tab.set_storage_full(cover == :notice)
   desk.drag("B2", "B5")
@@ -82,10 +83,10 @@ test "whatever a click or a tap uncovers, a double one saves just what a single 
   has_pencil = pointer == :finger and cover != :finale
   points = put_up(desk, cover, has_pencil)
   desk.press_at(pointer, points[0])
-  single = desk.tab.stored(:local, "chimneys.notebook")
+  single = desk.tab.stored(:local, save_key)
   for at in 0..points.size {
     desk.press_at(pointer, put_up(desk, cover, has_pencil)[at], is_double: true)
-    expect desk.tab.stored(:local, "chimneys.notebook") == single
+    expect desk.tab.stored(:local, save_key) == single
   }
 }
 

@@ -1,6 +1,7 @@
 import test_tabs
 import ../page { Desk, chimney, pencil_in }
 import ../picture/colors
+import ../stored { save_key }
 
 with test_tabs
 
@@ -158,12 +159,12 @@ test "opening, reading and closing a hint changes neither the plan nor the marks
   lay(desk, "A1", "E1")
   desk.click("B2")
   desk.tab.click(chimney(each(3, 4)))
-  (screen, saved) = (desk.tab.screen(), desk.tab.stored(:local, "chimneys.notebook"))
+  (screen, saved) = (desk.tab.screen(), desk.tab.stored(:local, save_key))
   desk.read_hint()
   desk.tab.click("Back")
   desk.tab.click("Rule them out")
   desk.tab.click("Close the hint")
-  expect desk.tab.screen() == screen and desk.tab.stored(:local, "chimneys.notebook") == saved
+  expect desk.tab.screen() == screen and desk.tab.stored(:local, save_key) == saved
   desk.tab.click("Undo")
   expect desk.note("B2") == "none" and desk.base("A1") == 4
 }

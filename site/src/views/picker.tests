@@ -2,6 +2,7 @@ import random
 import test_tabs { BrowserTab, css, open_blank_tab, wait }
 import ../page { Desk, chimney, open_in, open_yard, pencil_in }
 import ../rules/works { from_code }
+import ../stored { save_key }
 
 with test_tabs
 
@@ -82,11 +83,34 @@ test "a yard that has been solved isn't listed again" {
   expect small.rack() == ["3D5←", "4", "5"] and unfinished(small).is_empty()
 }
 
+// The list of yards on 2027-02-28, for someone who has solved these.
+fn picker_after(solved: [Text]) -> BrowserTab {
+  tab = open_blank_tab()
+  tab.set_time_zone("Pacific/Honolulu")
+  records = solved.map(code => "\"{code}\": \{\"was_solved\": true}").join(", ")
+  tab.store(:local, save_key, "\{\"records\": \{{records}}}")
+  tab.visit("/")
+  tab.click("Yards")
+  tab
+}
+
+test "a screen reader is told that today's yard is solved" {
+  expect picker_after(["2027-02-28"]).name_of(css(".tile:has(.solved)")) == "Today’s yard, solved"
+}
+
+test "every yard's label says that it's solved just when its tile does" {
+  codes: List<Text> = ["2027-02-28"] + List.filled_by(12, at => "{at + 1}")
+  count = each(0, 7, 13)
+  tab = picker_after(codes[..count])
+  expect tab.count(css(".tile:has(.solved)[aria-label$=', solved']")) == count
+  expect tab.count(css(".tile:has(.solved), .tile[aria-label$=', solved']")) == count
+}
+
 // Saves the 5, east from E6, under each of these codes.
 fn store_begun(tab: BrowserTab, codes: [Text]) {
   record = `{"falls": [{"base": {"column": 4, "row": 5}, "heading": "east", "height": 5}]}`
   records = codes.map(code => "\"{code}\": {record}").join(", ")
-  tab.store(:local, "chimneys.notebook", "\{\"records\": \{{records}}}")
+  tab.store(:local, save_key, "\{\"records\": \{{records}}}")
 }
 
 test "a record that no yard would open isn't listed" {
