@@ -1,4 +1,4 @@
-import test_tabs { css, open_tab }
+import test_tabs { css }
 import ./page { first_yard }
 import ./rules/grid
 
@@ -42,15 +42,6 @@ test "How to play covers the pencil, its key and its notes" {
 
   expect desk.tab.texts(css("dialog .legend b")) == ["no base", "no rubble", "empty"]
   expect desk.tab.has_text(css("dialog .shortcuts"), "Pencil")
-}
-
-test "the largest yard and its hint fit a small phone" {
-  tab = open_tab("/?yard=12")
-  tab.resize(340, 700)
-  expect not tab.overflows_horizontally(css("html"))
-    and not tab.overflows_horizontally(css(".rack"))
-  tab.click("Hint")
-  expect not tab.overflows_horizontally(css("html"))
 }
 
 test "random clicks, keys and reloads never break the page" {

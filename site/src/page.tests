@@ -34,6 +34,14 @@ pub fn choose_in(tab: BrowserTab, number: LevelNumber) -> Desk {
 
 pub fn open_yard(code: Str) -> Desk { open_in(open_blank_tab(), code) }
 
+// A small phone's tab, with no page yet.
+pub fn phone(has_touch: Bool) -> BrowserTab {
+  tab = open_blank_tab()
+  if has_touch { tab.add_touch_screen() }
+  tab.resize(360, 640)
+  tab
+}
+
 pub fn pencil_in(code: Str) -> Desk {
   desk = open_yard(code)
   desk.tab.click("Pencil")
@@ -138,6 +146,16 @@ pub fn Desk.press_at(self, pointer: Pointer, point: (F64, F64), is_double: Bool 
 
 pub fn Desk.press(self, keys: Str) {
   for key in keys.words() { @tab.press(key) }
+}
+
+// Presses Tab until the target has the focus.
+pub fn Desk.tab_to(self, target: Str) {
+  for _ in 0..40 {
+    if @tab.is_focused(target) { return }
+    @press("tab")
+  }
+
+  panic("Tab never reaches {target}")
 }
 
 // ---- Taking hints

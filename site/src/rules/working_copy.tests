@@ -32,9 +32,10 @@ fn move_in(
   tab = move.finish(not is_full)
 }
 
-type Plan = cleared | marked | finished
+// What a move leaves of its yard.
+type Outcome = cleared | marked | finished
 
-data Step { tab: u8, yard: Bool, plan: Plan, is_full: Bool }
+data Step { tab: u8, yard: Bool, outcome: Outcome, is_full: Bool }
 type Steps = List<Step> where it.size <= 24
 
 // The model lists the moves in the order they were made, with whether each has been saved.
@@ -45,7 +46,7 @@ test "a yard's save has the latest of the plans that were saved, and any tick" (
   var moves = List<(Step, Bool)>()
   for step in steps {
     (tab, yard) = (Int(step.tab) % 3, if step.yard { 1 } else { 0 })
-    draft = drafts[yard][Int(step.plan)]
+    draft = drafts[yard][Int(step.outcome)]
 
     // The rule is about tabs that change a yard.
     if tabs[tab].notebook.load(yards[yard], draft.game.puzzle) == draft { continue }
@@ -56,10 +57,11 @@ test "a yard's save has the latest of the plans that were saved, and any tick" (
 
     for edit move in moves { move.1 = move.1 or Int(move.0.tab) % 3 == tab }
     for i, works in yards {
-      plans = moves.filter(move => move.1 and move.0.yard == (i == 1)).map(move => move.0.plan)
-      latest = drafts[i][Int(plans.last() else :cleared)]
+      outcomes =
+        moves.filter(move => move.1 and move.0.yard == (i == 1)).map(move => move.0.outcome)
+      latest = drafts[i][Int(outcomes.last() else :cleared)]
       expect save.load(works, latest.game.puzzle) == latest
-      expect save.was_solved(works) == plans.has(:finished)
+      expect save.was_solved(works) == outcomes.has(:finished)
     }
   }
 }

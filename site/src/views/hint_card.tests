@@ -70,7 +70,7 @@ test "pointing at a red arrow explains it, and lays nothing" {
 
 test "Space lays a chimney, but the map's keys do nothing while a hint is open" {
   desk = first_yard()
-  desk.tab.focus(board())
+  desk.tab_to(board())
   desk.press("down right down space down down down space")
   expect desk.message() == "The 3 lies south from B2."
   desk.press("h")
