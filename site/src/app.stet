@@ -3,13 +3,11 @@ import widgets/shortcuts
 import widgets/tooltips
 import ./rules/game { Game }
 import ./state/commands { commands, run }
-import ./state/pencil
+import ./state/mode
 import ./state/play
 import ./state/presses
 import ./state/saves
-import ./state/show
 import ./state/sound { Speaker, WebAudio }
-import ./state/tutor
 import ./state/visit
 import ./views/board { Board }
 import ./views/ending { Ending }
@@ -59,7 +57,7 @@ view Page() {
     </header>
     <main>
       <div class="easel">
-        is_pencilling = pencil.is_on and tutor.lesson is none and not show.is_on
+        is_pencilling = mode.current is :pencil
         <div class="stage" class.pencilling={is_pencilling}>
           <Board/>
           if is_pencilling {
@@ -87,12 +85,10 @@ view Sidebar() {
     } else if saves.latest.is_lost(play.works) {
       <p role="status">"This yard’s saved plan couldn’t be read."</p>
     }
-    if tutor.lesson is some(lesson) {
-      <HintCard lesson={lesson}/>
-    } else if show.is_on {
-      <Ending/>
-    } else {
-      <Panel/>
+    match mode.current {
+      :plan | :pencil => <Panel/>
+      :hint(lesson) => <HintCard lesson={lesson}/>
+      :finale => <Ending/>
     }
   </aside>
 }

@@ -1,9 +1,9 @@
 // What the buttons and the keyboard's shortcuts do.
 import widgets/shortcuts { Command }
 import ./hand
+import ./mode
 import ./pencil
 import ./play
-import ./show
 import ./tutor
 import ./visit
 
@@ -26,7 +26,7 @@ pub fn run(order: Order) {
     :redo => play.redo()
     :clear => play.clear()
     :hint => tutor.open()
-    :pencil => if not show.is_on { pencil.toggle() }
+    :pencil => if mode.current is not :finale { pencil.toggle() }
     :cancel => pencil.stop_studying()
   }
 }

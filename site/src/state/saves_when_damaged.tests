@@ -5,7 +5,10 @@ import test_tabs { BrowserTab, css }
 import ../page { Desk, first_yard, open_in, open_yard, solved_first_yard, tiles }
 import ../rules/notebook { Record }
 import ../rules/samples { cell }
-import ../stored { damaged_copy, damaged_copy_key, failure_notice, first_notebook, save_key, saved_text, tab_with_save }
+import ../stored {
+  damaged_copy, damaged_copy_key, failure_notice, first_notebook, save_key, saved_text,
+  tab_with_save,
+}
 
 with test_tabs
 

@@ -9,6 +9,7 @@ import ../rules/grid { Cell }
 import ../rules/lesson { Lesson }
 import ../rules/reasons
 import ./hand
+import ./mode
 import ./pencil
 import ./play
 import ./show
@@ -16,16 +17,15 @@ import ./tutor
 
 pub type Picture = map(MapPicture) | finale(FinalePicture)
 
-pub live picture = choose_picture()
+pub live picture: Picture = match mode.current {
+  :plan => :map(plan_picture())
+  :pencil => :map(pencil_picture())
+  :hint(lesson) => :map(hint_picture(lesson))
+  :finale => :finale(finale_picture())
+}
 
-fn choose_picture() -> Picture {
-  if tutor.lesson is some(lesson) { return :map(hint_picture(lesson)) }
-  if not show.is_on {
-    return :map(if pencil.is_on { pencil_picture() } else { plan_picture() })
-  }
-
-  falls = play.game.falls()
-  :finale(FinalePicture { yard: play.yard, falls, seconds: show.seconds, turn: show.turn })
+fn finale_picture() -> FinalePicture {
+  FinalePicture { yard: play.yard, falls: play.game.falls(), seconds: show.seconds, turn: show.turn }
 }
 
 fn hint_picture(lesson: Lesson) -> MapPicture {

@@ -4,6 +4,7 @@ import ../picture/space { Point, canvas_size, map_point }
 import ../rules/grid { Cell }
 import ../rules/words
 import ../state/hand
+import ../state/mode
 import ../state/pencil
 import ../state/play
 import ../state/scene
@@ -49,10 +50,8 @@ pub view Board() {
     id="board"
     role="application"
     tabindex="0"
-    class.model={show.is_on}
-    aria-label={
-      if show.is_on { model_label } else if pencil.is_on { pencil_label } else { map_label }
-    }
+    class.model={mode.current is :finale}
+    aria-label={label()}
     on.keydown={press_key(event)}
     on.mount={watch(element)}
     on.pointerdown={if event.button == 0 { press(event) }}
@@ -74,23 +73,49 @@ pub view Board() {
   </p>
 }
 
+fn label() -> Str {
+  match mode.current {
+    :plan => map_label
+    :pencil => pencil_label
+    // Opening a hint doesn't rename the map.
+    :hint(_) => if pencil.is_on { pencil_label } else { map_label }
+    :finale => model_label
+  }
+}
+
 fn press(event: PointerEvent) {
-  if show.is_on { return show.grab(event.id) }
-  if tutor.lesson is not none { return tutor.point_at(point_under(event)) }
-  pencil.point_at(point_under(event))
-  hand.press_on(event.id, cell_under(event))
+  match mode.current {
+    :plan | :pencil => {
+      pencil.point_at(point_under(event))
+      hand.press_on(event.id, cell_under(event))
+    }
+    :hint(_) => tutor.point_at(point_under(event))
+    :finale => show.grab(event.id)
+  }
 }
 
 fn move(event: PointerEvent) {
-  if show.is_on { return show.spin(event.id, -4.0 * event.dx / event.width) }
-  if tutor.lesson is not none { return tutor.point_at(point_under(event)) }
-  pencil.point_at(point_under(event))
-  hand.move_to(event.id, cell_under(event))
+  match mode.current {
+    :plan | :pencil => {
+      pencil.point_at(point_under(event))
+      hand.move_to(event.id, cell_under(event))
+    }
+    :hint(_) => tutor.point_at(point_under(event))
+    :finale => show.spin(event.id, -4.0 * event.dx / event.width)
+  }
 }
 
 fn press_key(event: KeyEvent) {
-  if event.ctrl or event.alt or event.meta or tutor.lesson is not none { return }
-  if show.is_on { return turn_by_key(event) }
+  if event.ctrl or event.alt or event.meta { return }
+  match mode.current {
+    :plan | :pencil => move_by_key(event)
+    // A hint's own buttons step through its arrows.
+    :hint(_) => {}
+    :finale => turn_by_key(event)
+  }
+}
+
+fn move_by_key(event: KeyEvent) {
   match event.key {
     "ArrowUp" => hand.nudge(:north)
     "ArrowRight" => hand.nudge(:east)

@@ -1,5 +1,5 @@
 import test_tabs { TestColor, css, open_blank_tab }
-import ../page { Desk, board, open_in }
+import ../page { Desk, board, first_yard, open_in }
 
 with test_tabs
 
@@ -63,4 +63,24 @@ test "whatever a pointer can do on the canvas, keys can do too" {
   by_pointer(pointed, deed)
   by_keys(typed, deed)
   expect sight(pointed) != before and sight(typed) == sight(pointed)
+}
+
+test "the canvas is named for the plan, the pencil or the finale, and a hint doesn't rename it" {
+  desk = first_yard()
+  for start in ["Map of the yard. ", "Map of the yard, with the pencil on. "] {
+    name = desk.tab.name_of(board())
+    expect name.starts_with(start)
+    desk.press("h")
+    expect desk.tab.is_visible("Rule them out") and desk.tab.name_of(board()) == name
+    desk.press("p")
+  }
+
+  // The pencil stays on behind the finale, and doesn't show.
+  desk.press("p")
+  desk.tab.set_reduced_motion(true)
+  for _ in 0..2 { desk.take_hint() }
+  expect desk.tab.name_of(board()).starts_with("Model of the yard, ")
+  expect not desk.tab.is_visible("Pencil on")
+  desk.tab.click("Start over")
+  expect desk.tab.is_visible("Pencil on")
 }
