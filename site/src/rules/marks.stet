@@ -62,6 +62,10 @@ pub fn note_on(marks: [Mark], cell: Cell) -> Note? {
   if marks.first_where(mark => mark.is_on(cell)) is some(:note(_, note)) { note } else { none }
 }
 
+pub fn notes_among(marks: [Mark]) -> List<(Cell, Note)> {
+  marks.filter_map(mark => if mark is :note(cell, note) { some((cell, note)) } else { none })
+}
+
 pub table note_after(note: Note?) -> Note? {
   none             => :no_base
   some(:no_base)   => :no_rubble

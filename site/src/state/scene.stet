@@ -1,12 +1,15 @@
 // Chooses what the canvas shows.
+import ../picture/argument { Argument }
 import ../picture/finale { FinalePicture }
-import ../picture/map { MapPicture }
+import ../picture/map { MapKind, MapPicture, Workings, WrongLine }
+import ../picture/pencilling { Pencilling, Study }
 import ../rules/deduction { Failure }
 import ../rules/fall { Fall, falls_from }
 import ../rules/game { Refusal }
 import ../rules/gesture { Aim }
 import ../rules/grid { Cell }
 import ../rules/lesson { Lesson }
+import ../rules/marks { notes_among }
 import ../rules/reasons
 import ./hand
 import ./mode
@@ -25,67 +28,79 @@ pub live picture: Picture = match mode.current {
 }
 
 fn finale_picture() -> FinalePicture {
-  FinalePicture { yard: play.yard, falls: play.game.falls(), seconds: show.seconds, turn: show.turn }
+  FinalePicture {
+    yard: play.yard,
+    falls: play.game.falls(),
+    seconds: show.seconds,
+    turn: show.turn,
+  }
 }
 
 fn hint_picture(lesson: Lesson) -> MapPicture {
   found = lesson.deduction
-  var map = MapPicture {
-    yard: found.yard,
-    plan: found.known,
+  var plan = found.known, wrong: WrongLine? = none
+  var argument = Argument {
     failing: tutor.failures.map(failure => failure.fall),
     surviving: lesson.surviving(),
   }
 
-  if lesson.is_concluded() { map.plan[found.chimney] = found.fall }
-  failure = tutor.spotlit else return map
-  map.wrong = gesture.aim_of(failure.fall)
-  map.culprit = reasons.culprit(failure)
-  if lesson.topic() == some(:no_room) { map.singled_out = failure.fall }
-  if found.yard.has_room_for(failure.fall) { map.supposed = failure.fall }
-  map
+  if lesson.is_concluded() { plan[found.chimney] = found.fall }
+  if tutor.spotlit is some(failure) {
+    wrong = line_of(failure)
+    if lesson.topic() == some(:no_room) { argument.singled_out = failure.fall }
+    if found.yard.has_room_for(failure.fall) { argument.supposed = failure.fall }
+  }
+
+  MapPicture { yard: found.yard, plan, kind: :hint(argument), wrong }
+}
+
+fn line_of(failure: Failure) -> WrongLine {
+  WrongLine { aim: gesture.aim_of(failure.fall), culprit: reasons.culprit(failure) }
+}
+
+fn players_map(take kind: MapKind) -> MapPicture {
+  MapPicture { yard: play.yard, plan: play.game.plan, kind }
+}
+
+fn workings(take targets: List<Fall>) -> Workings {
+  Workings {
+    notes: notes_among(play.draft.marks),
+    anchor: hand.anchor,
+    targets,
+    cursor: hand.cursor,
+  }
 }
 
 fn pencil_picture() -> MapPicture {
-  var map = MapPicture {
-    yard: play.yard,
-    plan: play.game.plan,
-    anchor: hand.anchor,
-    targets: pencil.shown.filter(fall => some(fall.base) == hand.anchor),
-    cursor: hand.cursor,
-    marks: play.draft.marks,
-    surviving: pencil.open,
-    struck: pencil.struck,
-    studied: if pencil.subject is some(:marker(cell)) { cell } else { none },
-    sketch: pencil.spotlight.map(at => pencil.shown[at]),
-  }
+  targets = pencil.shown.filter(fall => some(fall.base) == hand.anchor)
+  (sketch, wrong) = pencil_line()
+  kind = MapKind.pencil(workings(targets), Pencilling { study: study(), sketch })
+  MapPicture { ..players_map(kind), wrong }
+}
 
-  aim = hand.aim else return map
-  map.sketch = play.placement_of(aim)
-  if map.sketch is some(fall) and play.draft.objection(fall) is some(flaw) {
-    map.culprit = reasons.culprit(Failure { fall, flaw })
-    map.sketch = none
-  }
+// The move in hand is sketched, or else is a wrong line. With none, the spotlit placement is
+// sketched.
+fn pencil_line() -> (Fall?, WrongLine?) {
+  aim = hand.aim else return (pencil.spotlight.map(at => pencil.shown[at]), none)
+  fall = play.placement_of(aim) else return (none, WrongLine { aim })
+  flaw = play.draft.objection(fall) else return (fall, none)
+  (none, line_of(Failure { fall, flaw }))
+}
 
-  if map.sketch is none { map.wrong = aim }
-  map
+fn study() -> Study {
+  match pencil.subject {
+    some(:chimney(_)) => :chimney(pencil.open, pencil.struck)
+    some(:marker(cell)) => :marker(cell, pencil.open)
+    none => :nothing
+  }
 }
 
 // The plan, as it would be if the move in hand were finished now.
 fn plan_picture() -> MapPicture {
-  var map = MapPicture {
-    yard: play.yard,
-    plan: play.game.plan,
-    anchor: hand.anchor,
-    targets: targets_for(hand.anchor),
-    cursor: hand.cursor,
-    marks: play.draft.marks,
-  }
-
+  var map = players_map(:plan(workings(targets_for(hand.anchor))))
   aim = hand.aim else return map
   if play.refusal_of(aim) is some(reason) {
-    map.wrong = aim
-    map.culprit = culprit_of(aim, reason)
+    map.wrong = WrongLine { aim, culprit: culprit_of(aim, reason) }
   } else if aim.fall() is some(fall) {
     var preview = copy play.game
     preview.place(fall) catch _ { panic("a fall with no refusal was refused") }
