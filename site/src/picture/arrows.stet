@@ -36,15 +36,10 @@ pub fn draw_crossed_arrow(brush: Brush, fall: Fall) {
 
 // The position of the fall whose arrow is nearest to a point, if any is within reach.
 pub fn nearest(falls: [Fall], point: Point) -> Int? {
-  distances = falls.map(fall => {
+  middles = falls.map(fall => {
     (x, y) = along(aim_of(fall), 0.35)
-    (x - point.x).hypot(y - point.y)
+    Point { x, y }
   })
 
-  var best: Int? = none, shortest = reach
-  for at, distance in distances {
-    if distance < shortest { (best, shortest) = (some(at), distance) }
-  }
-
-  best
+  point.nearest_of(middles, reach)
 }

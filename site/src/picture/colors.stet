@@ -1,4 +1,5 @@
 // The canvas's colors. The yard is a model with its own light, so they're the same in dark mode.
+import colors as page_colors
 import ../rules/fall { Height }
 
 pub data Color { red: Int, green: Int, blue: Int }
@@ -8,6 +9,11 @@ pub fn rgb(hex: Int) -> Color {
 }
 
 pub fn Color.css(self, opacity: F64 = 1.0) -> Text { "rgb({@red} {@green} {@blue} / {opacity})" }
+
+// An element's style takes one of Stet's colors, and not the text that the canvas does.
+pub fn Color.for_style(self) -> page_colors.Color {
+  page_colors.rgb(u8(@red), u8(@green), u8(@blue))
+}
 
 pub fn Color.lit(self, light: F64) -> Color {
   Color { red: scaled(@red, light), green: scaled(@green, light), blue: scaled(@blue, light) }

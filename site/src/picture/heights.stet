@@ -52,14 +52,8 @@ pub fn nearest(falls: [Fall], point: Point) -> Int? {
   here = falls.filter(
     fall => F64(fall.base.column) == point.x.floor() and F64(fall.base.row) == point.y.floor()
   )
-  var best: Fall? = none, shortest = 2.0
-  for fall in here {
-    offset = tile_of(fall, falls).0.minus(point)
-    distance = offset.x.hypot(offset.y)
-    if distance < shortest { (best, shortest) = (some(fall), distance) }
-  }
-
-  falls.find(try best)
+  at = try point.nearest_of(here.map(fall => tile_of(fall, falls).0), 2.0)
+  falls.find(here[at])
 }
 
 test "however many heights share a square, each tile is on it and can be pointed at" {

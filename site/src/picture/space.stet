@@ -30,6 +30,17 @@ pub fn Point.cross(self, other: Point) -> Point {
   }
 }
 
+// The position of the first of the spots that are nearest on the ground, if any is within reach.
+pub fn Point.nearest_of(self, spots: [Point], reach: F64) -> Int? {
+  var best: Int? = none, shortest = reach
+  for at, spot in spots {
+    distance = (spot.x - @x).hypot(spot.y - @y)
+    if distance < shortest { (best, shortest) = (some(at), distance) }
+  }
+
+  best
+}
+
 pub fn center_of(cell: Cell) -> Point {
   Point { x: F64(cell.column) + 0.5, y: F64(cell.row) + 0.5 }
 }

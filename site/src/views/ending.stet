@@ -34,10 +34,7 @@ pub view Ending() {
     <ol>
       for chimney, fall in play.game.falls() key chimney {
         <li class.down={chimney < show.landed}>
-          paint = paint_for(fall.height)
-          <b style.background-color="rgb({paint.red} {paint.green} {paint.blue})">
-            "{fall.height}"
-          </b>
+          <b style.background-color="{paint_for(fall.height).for_style()}">"{fall.height}"</b>
           <span>"fell {words.course(fall)}"</span>
           if play.game.is_fixed[chimney] { <small>"by a hint"</small> }
         </li>

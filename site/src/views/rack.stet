@@ -20,14 +20,13 @@ pub view Rack() {
     for chimney, height in play.yard.heights key chimney {
       placed = play.game.plan[chimney]
       is_fixed = play.game.is_fixed[chimney]
-      paint = paint_for(height)
       count = pencil.counts?.get(chimney)
       <li>
         <button
           class="plain"
           class.down={placed is not none}
           style.--height={height}
-          style.--paint="rgb({paint.red} {paint.green} {paint.blue})"
+          style.--paint="{paint_for(height).for_style()}"
           aria-label={
             if count is some(open) {
               pencil_label(height, placed, open)
