@@ -1,6 +1,6 @@
 // What the page says about falls and plans. A chimney is named by its height, as in "the 5".
 import ./draft { Draft }
-import ./fall { Fall }
+import ./fall { Fall, Height }
 import ./flaw { Flaw }
 import ./game { Game, Refusal }
 import ./grid { Cell }
@@ -12,6 +12,12 @@ pub const invitation = "Drag from where a chimney stood to where its tip landed.
 
 pub const pencil_invitation =
   "The pencil is on. Choose a chimney or a marker to study, or a square to note."
+
+pub const no_base_on_a_shed = "No chimney stood on a shed."
+pub const no_note_on_a_shed = "A shed takes no note."
+pub const cleared = "The map is clear. Undo brings your plan back."
+pub const undone = "That’s undone."
+pub const redone = "That’s done again."
 
 pub fn course(fall: Fall) -> Text { "{fall.heading.name} from {fall.base.name()}" }
 
@@ -31,6 +37,29 @@ pub fn progress(count: Int, chimneys: Int, marks: Int) -> Text {
   "{tally(count, chimneys)}, {marks.with_noun("pencil mark", "pencil marks")}"
 }
 
+// What a screen reader calls a chimney in the rack, with the pencil off and then with it on.
+pub fn in_rack(height: Height, placed: Fall?, is_fixed: Bool) -> Text {
+  fall = placed else return "The {height}, still to place"
+  if is_fixed {
+    "The {height}, fixed {course(fall)}"
+  } else {
+    "Lift the {height}, which lies {course(fall)}"
+  }
+}
+
+pub fn counted_in_rack(height: Height, placed: Fall?, open: Int) -> Text {
+  place = if placed is some(fall) { ", which lies {course(fall)}" } else { "" }
+  "The {height}{place}, {open.with_noun("open placement", "open placements")}"
+}
+
+pub fn how_to_lay(height: Height) -> Text {
+  "To lay the {height}, drag from its base to a square {height} away."
+}
+
+pub fn asking_for_tip(base: Cell) -> Text {
+  "If a chimney stood on {base.name()}, where did its tip land?"
+}
+
 pub fn refused(height: Int, reason: Refusal) -> Text {
   match reason {
     :unlisted => "No chimney here is {height.with_noun("square", "squares")} tall."
@@ -47,6 +76,8 @@ pub fn laid(game: Game, fall: Fall) -> Text {
   if trouble(game) is some(problem) { "{news} {problem}" } else { news }
 }
 
+pub fn lifted(height: Height) -> Text { "The {height} is off the map again." }
+
 // Adds a reminder to some news about a placement, if a mark rules that out.
 pub fn with_reminder(news: Str, marks: [Mark], fall: Fall) -> Text {
   if is_ruled_out(marks, fall) { "{news} You had ruled that out." } else { news }
@@ -54,9 +85,9 @@ pub fn with_reminder(news: Str, marks: [Mark], fall: Fall) -> Text {
 
 pub fn fixed(fall: Fall, before: Game, after: Game) -> Text {
   news = "The {fall.height} is fixed {course(fall)}."
-  lifted =
+  taken =
     before.falls().filter(other => other.height != fall.height and not after.falls().has(other))
-  if lifted.is_empty() { news } else { "{news} That took {names(lifted)} off the map." }
+  if taken.is_empty() { news } else { "{news} That took {names(taken)} off the map." }
 }
 
 pub fn studying(subject: Subject) -> Text {

@@ -2,6 +2,7 @@
 // or made by choosing one and then the other. It's then laid, or with the pencil, struck out.
 import ../rules/gesture { Aim, aim_at, are_in_line }
 import ../rules/grid { Cell, Heading }
+import ../rules/words
 import ./pencil
 import ./play
 
@@ -58,8 +59,14 @@ pub fn release(pointer: Int) {
   if not held.is_drag { choose(held.from) } else if dragged is some(line) { finish(line) }
 }
 
+// Returns false, and says why, if the line makes no move.
 fn finish(line: Aim) -> ignorable Bool {
-  if pencil.is_on { pencil.strike(line) } else { play.lay(line) }
+  fall = play.placement_of(line) else {
+    play.tell(words.refused(line.length, :unlisted))
+    return false
+  }
+
+  if pencil.is_on { pencil.strike(fall) } else { play.lay(fall) }
 }
 
 pub fn leave() {
@@ -98,9 +105,9 @@ pub fn choose(cell: Cell) {
   if not pencil.is_on and play.game.chimney_on(cell) is some(chimney) {
     play.lift(chimney)
   } else if play.yard.sheds.has(cell) {
-    play.tell("No chimney stood on a shed.")
+    play.tell(words.no_base_on_a_shed)
   } else {
     @anchor = cell
-    play.tell("If a chimney stood on {cell.name()}, where did its tip land?")
+    play.tell(words.asking_for_tip(cell))
   }
 }

@@ -4,7 +4,6 @@ import ../picture/arrows
 import ../picture/heights
 import ../picture/space { Point }
 import ../rules/fall { Fall, Height }
-import ../rules/gesture { Aim }
 import ../rules/grid { Cell }
 import ../rules/placements { Subject, open_for, reaching, struck_for }
 import ../rules/words
@@ -83,12 +82,7 @@ pub fn choose_square(cell: Cell) {
 }
 
 // Strikes a placement out or restores it, and then studies its chimney. Returns false if it can't.
-pub fn strike(aim: Aim) -> Bool {
-  fall = play.placement_of(aim) else {
-    play.tell(words.refused(aim.length, :unlisted))
-    return false
-  }
-
+pub fn strike(fall: Fall) -> Bool {
   if not play.toggle_strike(fall) { return false }
   @subject = :chimney(fall.height)
   @pointed_at = none

@@ -2,7 +2,7 @@
 import extra/undo { History }
 import ../rules/draft { Draft }
 import ../rules/fall { Fall }
-import ../rules/game { Game, Refusal }
+import ../rules/game { Game }
 import ../rules/gesture { Aim }
 import ../rules/grid { Cell }
 import ../rules/lesson { Lesson }
@@ -29,82 +29,84 @@ pub fn open(chosen: Works, take resumed: Draft) {
 
 pub fn tell(text: Str) { @message = text }
 
-// Every change to the plan or the marks ends here.
-fn moved(news: Str) {
-  @message = news
-  saves.save(@works, @draft)
-}
-
-pub fn refusal_of(aim: Aim) -> Refusal? {
-  if aim.fall() is some(fall) { @game.refusal(fall) } else { :unlisted }
-}
-
-// Returns false, and says why, if no chimney can lie there.
-pub fn lay(aim: Aim) -> ignorable Bool {
-  if refusal_of(aim) is some(reason) {
-    @message = words.refused(aim.length, reason)
-    return false
-  }
-
-  fall = aim.fall() else return false
-  @history.change(edit @draft, it => it.place(fall))
-  moved(words.with_reminder(words.laid(@game, fall), @draft.marks, fall))
-  true
-}
-
-pub fn lift(chimney: Int) {
-  height = @yard.heights[chimney]
-  @history.change(edit @draft, it => it.lift(chimney)) catch reason {
-    @message = words.refused(height, reason)
-    return
-  }
-
-  moved("The {height} is off the map again.")
-}
-
-pub fn fix(lesson: Lesson) {
-  before = copy @draft
-  if not @draft.fix(lesson) { return }
-  @history.record(before)
-  moved(words.fixed(lesson.deduction.fall, before.game, @game))
-}
-
 // The placement that a line makes, if the yard has a chimney of that length.
 pub fn placement_of(aim: Aim) -> Fall? {
   fall = try aim.fall()
   if @yard.heights.has(fall.height) { fall } else { none }
 }
 
-// Returns false, and says why, if the placement can be neither struck out nor restored.
-pub fn toggle_strike(fall: Fall) -> Bool {
-  if @draft.objection(fall) is some(flaw) {
-    @message = words.impossible(fall, flaw)
+// Every change to the plan or the marks ends here.
+fn moved(news: Str) {
+  @message = news
+  saves.save(@works, @draft)
+}
+
+// A move that isn't made, and what the page says about that, if anything.
+data Refused { why: Text? = none }
+
+// Makes a move as one step for Undo, and says what the move returns. Returns false if it's refused.
+fn make(move: fn(edit Draft) -> Text fails Refused) -> ignorable Bool {
+  var news = ""
+  @history.change(edit @draft, it => news = move(edit it)) catch refused {
+    if refused.why is some(why) { tell(why) }
     return false
   }
 
-  before = copy @draft
-  if not @draft.toggle_strike(fall) { return false }
-  @history.record(before)
-  moved(words.struck(fall, @draft.marks.has(:strike(fall))))
+  moved(news)
   true
 }
 
+pub fn lay(fall: Fall) -> Bool {
+  make(it => {
+    it.place(fall) catch reason { fail Refused { why: words.refused(fall.height, reason) } }
+    words.with_reminder(words.laid(it.game, fall), it.marks, fall)
+  })
+}
+
+pub fn lift(chimney: Int) {
+  height = @yard.heights[chimney]
+  make(it => {
+    it.lift(chimney) catch reason { fail Refused { why: words.refused(height, reason) } }
+    words.lifted(height)
+  })
+}
+
+pub fn fix(lesson: Lesson) {
+  make(it => {
+    before = copy it.game
+    if not it.fix(lesson) { fail Refused {} }
+    words.fixed(lesson.deduction.fall, before, it.game)
+  })
+}
+
+pub fn toggle_strike(fall: Fall) -> Bool {
+  make(it => {
+    if not it.toggle_strike(fall) {
+      fail Refused { why: it.objection(fall).map(flaw => words.impossible(fall, flaw)) }
+    }
+
+    words.struck(fall, it.marks.has(:strike(fall)))
+  })
+}
+
 pub fn turn_note(cell: Cell) {
-  before = copy @draft
-  if not @draft.turn_note(cell) { return tell("A shed takes no note.") }
-  @history.record(before)
-  moved(words.noted(cell, note_on(@draft.marks, cell)))
-}
-
-pub fn undo() {
-  if @history.undo(edit @draft) { moved("That’s undone.") }
-}
-
-pub fn redo() {
-  if @history.redo(edit @draft) { moved("That’s done again.") }
+  make(it => {
+    if not it.turn_note(cell) { fail Refused { why: words.no_note_on_a_shed } }
+    words.noted(cell, note_on(it.marks, cell))
+  })
 }
 
 pub fn clear() {
-  @history.change(edit @draft, it => it = Draft(Game(it.game.puzzle)))
-  moved("The map is clear. Undo brings your plan back.")
+  make(it => {
+    it = Draft(Game(it.game.puzzle))
+    words.cleared
+  })
+}
+
+pub fn undo() {
+  if @history.undo(edit @draft) { moved(words.undone) }
+}
+
+pub fn redo() {
+  if @history.redo(edit @draft) { moved(words.redone) }
 }

@@ -6,7 +6,7 @@ import ../picture/pencilling { Pencilling, Study }
 import ../rules/deduction { Failure }
 import ../rules/fall { Fall, falls_from }
 import ../rules/game { Refusal }
-import ../rules/gesture { Aim }
+import ../rules/gesture
 import ../rules/grid { Cell }
 import ../rules/lesson { Lesson }
 import ../rules/marks { notes_among }
@@ -97,17 +97,15 @@ fn study() -> Study {
 
 // The plan, as it would be if the move in hand were finished now.
 fn plan_picture() -> MapPicture {
-  var map = players_map(:plan(workings(targets_for(hand.anchor))))
+  map = players_map(:plan(workings(targets_for(hand.anchor))))
   aim = hand.aim else return map
-  if play.refusal_of(aim) is some(reason) {
-    map.wrong = WrongLine { aim, culprit: culprit_of(aim, reason) }
-  } else if aim.fall() is some(fall) {
-    var preview = copy play.game
-    preview.place(fall) catch _ { panic("a fall with no refusal was refused") }
-    map.plan = preview.plan
+  fall = play.placement_of(aim) else return MapPicture { ..map, wrong: WrongLine { aim } }
+  var preview = copy play.game
+  preview.place(fall) catch reason {
+    return MapPicture { ..map, wrong: WrongLine { aim, culprit: culprit_of(fall, reason) } }
   }
 
-  map
+  MapPicture { ..map, plan: preview.plan }
 }
 
 fn targets_for(anchor: Cell?) -> List<Fall> {
@@ -117,10 +115,10 @@ fn targets_for(anchor: Cell?) -> List<Fall> {
     .filter(fall => play.game.refusal(fall) is none)
 }
 
-fn culprit_of(aim: Aim, reason: Refusal) -> Cell? {
+fn culprit_of(fall: Fall, reason: Refusal) -> Cell? {
   match reason {
     :hits_shed(shed) => shed
-    :clashes(other) => (try aim.fall()).base_struck(other)
+    :clashes(other) => fall.base_struck(other)
     :unlisted | :leaves_map | :fixed => none
   }
 }

@@ -26,12 +26,14 @@ test "moves and starting over can be undone and redone, and a refused or repeate
   desk.drag("B2", "E2")
   desk.tab.click("Start over")
   expect desk.rack() == ["3", "4"]
+  expect desk.message() == "The map is clear. Undo brings your plan back."
   desk.tab.click("Undo")
+  expect desk.message() == "That’s undone."
   expect desk.rack() == ["3", "4E4←"] and desk.base("E4") == 4
   desk.press("ctrl+z")
   expect desk.rack() == ["3", "4"] and desk.tab.is_disabled("Undo")
   desk.tab.click("Redo")
-  expect desk.rack() == ["3", "4E4←"]
+  expect desk.rack() == ["3", "4E4←"] and desk.message() == "That’s done again."
 }
 
 test "a chimney can be laid by the keyboard alone, and each square is read out" {

@@ -1,7 +1,6 @@
 // The list of chimneys. Each one stands here until it's laid on the map.
 import icons { Icon }
 import ../picture/colors { paint_for }
-import ../rules/fall { Fall, Height }
 import ../rules/grid { Heading }
 import ../rules/words
 import ../state/hand
@@ -29,9 +28,9 @@ pub view Rack() {
           style.--paint="{paint_for(height).for_style()}"
           aria-label={
             if count is some(open) {
-              pencil_label(height, placed, open)
+              words.counted_in_rack(height, placed, open)
             } else {
-              label(height, placed, is_fixed)
+              words.in_rack(height, placed, is_fixed)
             }
           }
           aria-pressed={if pencil.is_on { pencil.subject == some(:chimney(height)) }}
@@ -50,24 +49,10 @@ pub view Rack() {
   </ul>
 }
 
-fn label(height: Height, placed: Fall?, is_fixed: Bool) -> Text {
-  fall = placed else return "The {height}, still to place"
-  if is_fixed {
-    "The {height}, fixed {words.course(fall)}"
-  } else {
-    "Lift the {height}, which lies {words.course(fall)}"
-  }
-}
-
-fn pencil_label(height: Height, placed: Fall?, open: Int) -> Text {
-  place = if placed is some(fall) { ", which lies {words.course(fall)}" } else { "" }
-  "The {height}{place}, {open.with_noun("open placement", "open placements")}"
-}
-
 fn pick(chimney: Int) {
   hand.let_go()
   height = play.yard.heights[chimney]
   if pencil.is_on { return pencil.choose(:chimney(height)) }
   if play.game.plan[chimney] is not none { return play.lift(chimney) }
-  play.tell("To lay the {height}, drag from its base to a square {height} away.")
+  play.tell(words.how_to_lay(height))
 }
