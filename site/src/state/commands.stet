@@ -19,7 +19,7 @@ pub const commands: List<Command<Order>> = [
 
 pub fn run(order: Order) {
   if visit.is_surveying { return }
-  hand.drop()
+  hand.call_off_move()
   if order != :hint { tutor.close() }
   match order {
     :undo => play.undo()

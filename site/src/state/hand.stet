@@ -6,47 +6,60 @@ import ../rules/words
 import ./pencil
 import ./play
 
-data Press { pointer: Int, from: Cell, is_drag: Bool = false }
+// A pointer that's down on the map.
+data Grip { pointer: Int, from: Cell, is_drag: Bool = false }
 
-var press: Press? = none
+var grip: Grip? = none
 
 // The base that has been chosen, and is waiting for its tip.
 pub var anchor: Cell? = none
 pub var cursor: Cell? = none
 
 pub live aim = current_aim()
-pub live is_pressing = @press is not none
+pub live is_pressing = @grip is not none
 
 fn current_aim() -> Aim? {
   target = try @cursor
-  if @press is some(held) and held.is_drag { return aim_at(held.from, target) }
+  if @grip is some(held) and held.is_drag { return aim_at(held.from, target) }
   base = try @anchor
   if are_in_line(base, target) { aim_at(base, target) } else { none }
 }
 
-pub fn let_go() {
-  @press = none
+// This leaves the message alone, for a caller that has its own or none to give.
+pub fn forget_move() {
+  @grip = none
   @anchor = none
 }
 
-pub fn reset() {
-  let_go()
+pub fn forget_move_and_cursor() {
+  forget_move()
   @cursor = none
 }
 
+// This also takes back the question of where the tip landed, if the page has asked it.
+pub fn call_off_move() {
+  if @anchor is not none { play.tell(pencil.invitation) }
+  forget_move()
+}
+
+// A drag keeps its cursor.
+pub fn hide_idle_cursor() {
+  if @grip is none { @cursor = none }
+}
+
 // A second finger is ignored until the first is lifted.
-fn is_another(pointer: Int) -> Bool { @press is some(held) and held.pointer != pointer }
+fn is_another(pointer: Int) -> Bool { @grip is some(held) and held.pointer != pointer }
 
 pub fn press_on(pointer: Int, cell: Cell?) {
   if is_another(pointer) { return }
   @cursor = cell
-  if cell is some(from) { @press = Press { pointer, from } } else { drop() }
+  if cell is some(from) { @grip = Grip { pointer, from } } else { call_off_move() }
 }
 
 pub fn move_to(pointer: Int, cell: Cell?) {
   if is_another(pointer) { return }
   @cursor = cell
-  if edit @press is some(held) and cell != some(held.from) {
+  if edit @grip is some(held) and cell != some(held.from) {
     held.is_drag = true
     @anchor = none
   }
@@ -55,7 +68,7 @@ pub fn move_to(pointer: Int, cell: Cell?) {
 pub fn release(pointer: Int) {
   if is_another(pointer) { return }
   dragged = @aim
-  held = @press.take() else return
+  held = @grip.take() else return
   if not held.is_drag { choose(held.from) } else if dragged is some(line) { finish(line) }
 }
 
@@ -69,10 +82,6 @@ fn finish(line: Aim) -> ignorable Bool {
   if pencil.is_on { pencil.strike(fall) } else { play.lay(fall) }
 }
 
-pub fn leave() {
-  if @press is none { @cursor = none }
-}
-
 // The first arrow key only brings the cursor onto the map.
 pub fn nudge(heading: Heading) {
   from = @cursor else {
@@ -84,19 +93,14 @@ pub fn nudge(heading: Heading) {
   @cursor = next else from
 }
 
-pub fn drop() {
-  if @anchor is not none { play.tell(pencil.invitation) }
-  let_go()
-}
-
 pub fn choose(cell: Cell) {
   if pencil.is_on and pencil.subject is not some(:chimney(_)) { return pencil.choose_square(cell) }
   if @anchor is some(base) and are_in_line(base, cell) {
-    line = aim_at(base, cell) else return drop()
+    line = aim_at(base, cell) else return call_off_move()
 
     // A square that's next to the base is most likely the one that was meant as the base.
     if line.length > 1 {
-      if finish(line) { let_go() }
+      if finish(line) { forget_move() }
       return
     }
   }

@@ -64,7 +64,7 @@ fn drop_if_uncovered(event: PointerEvent) {
   @is_dropped = true
 
   // The map has already heard the press, but only makes a move when it's released.
-  hand.drop()
+  hand.call_off_move()
 }
 
 fn control_of(found: Element?) -> Control? {

@@ -38,7 +38,7 @@ task follow_address {
 }
 
 fn open(works: Works, take draft: Draft) {
-  hand.reset()
+  hand.forget_move_and_cursor()
   tutor.close()
   play.open(works, draft)
   play.tell(pencil.invitation)

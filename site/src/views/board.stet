@@ -59,14 +59,14 @@ pub view Board() {
     on.pointerup={
       show.let_go()
       hand.release(event.id)
-      if event.touch { hand.leave() }
+      if event.touch { hand.hide_idle_cursor() }
     }
     on.pointercancel={
       show.let_go()
-      hand.let_go()
-      hand.leave()
+      hand.forget_move()
+      hand.hide_idle_cursor()
     }
-    on.pointerleave={hand.leave()}
+    on.pointerleave={hand.hide_idle_cursor()}
   ></canvas>
   <p id="square" class="sr-only" aria-live="polite">
     if hand.cursor is some(cell) { {words.square(play.draft, cell)} }

@@ -50,7 +50,7 @@ pub view Rack() {
 }
 
 fn pick(chimney: Int) {
-  hand.let_go()
+  hand.forget_move()
   height = play.yard.heights[chimney]
   if pencil.is_on { return pencil.choose(:chimney(height)) }
   if play.game.plan[chimney] is not none { return play.lift(chimney) }

@@ -39,6 +39,6 @@ pub view Study() {
 }
 
 fn step(move: list_keys.Move) {
-  hand.drop()
+  hand.call_off_move()
   pencil.step(move)
 }
