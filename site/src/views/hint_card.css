@@ -1,4 +1,6 @@
+/* Its layouts on a phone are in style.css, with the rest of those for small windows. */
 .hint {
+  --reasoning-height: 10.5rem;
   display: grid;
   gap: 0.75rem;
   padding: 0.75rem 1rem 1rem;
@@ -13,20 +15,21 @@ h3 { margin: 0; font-size: 1.05rem }
 .detour { padding-left: 0.6rem; border-left: 4px solid var(--pencil); font-size: 0.85rem; line-height: 1.3 }
 
 /* The pages are all one height, so that the button that turns them stays under the pointer. */
-.reasoning { display: grid; align-content: space-between; gap: 0.5rem; min-height: 10.5rem }
+.reasoning { display: grid; align-content: space-between; gap: 0.5rem; min-height: var(--reasoning-height) }
 .argument { font-size: 1rem; line-height: 1.35 }
 
-/* When the page scrolls to that button, the reasoning above it comes too. */
-.primary { scroll-margin-top: 14rem }
-
-/* Beside the map the card may be narrow, and then a detour's note needs more room than that. */
-@media (orientation: landscape) {
-  .detour ~ .tools .primary { scroll-margin-top: 16.5rem }
+/* When the page scrolls to that button, some of the card above it comes too. These are how far up
+   each part reaches. The first adds a gap and the two lines that a narrow card may need, the second
+   a detour's note, and the third the header with its gaps and the card's padding. */
+.primary {
+  --up-to-reasoning: calc(var(--reasoning-height) + 3.5rem);
+  --up-to-detour: calc(var(--up-to-reasoning) + 2.5rem);
+  --up-to-title: calc(var(--up-to-detour) + 5.5rem);
+  scroll-margin-top: var(--up-to-reasoning);
 }
 
-/* Under the map, all that there's room for comes too, so that the title and its button show. */
-@media (max-width: 52rem) and (orientation: portrait) and (min-height: 34rem) {
-  .primary { scroll-margin-block: min(22rem, 100svh - var(--map-size) - 4.5rem) 0.5rem }
+@media (orientation: landscape) {
+  .detour ~ .tools .primary { scroll-margin-top: var(--up-to-detour) }
 }
 
 .spotlight { padding: 0.5rem 0.6rem 0.2rem; border-radius: 8px; background: var(--destructive-soft) }
@@ -38,14 +41,3 @@ h3 { margin: 0; font-size: 1.05rem }
 .ledger div:last-child { padding-top: 0.2rem; border-top: 1px solid var(--input); font-weight: 700 }
 
 .footing { font-size: 0.85rem }
-
-/* On a short phone the card closes up, so that its title and its buttons both fit under the map. */
-@media (max-width: 52rem) and (orientation: portrait) and (34rem <= height < 48rem) {
-  .hint { gap: 0.4rem; padding: 0.15rem 0.75rem 0.75rem }
-  h3 { font-size: 1rem }
-  .detour { font-size: 0.8rem; line-height: 1.25 }
-  .reasoning { gap: 0.3rem; min-height: 9.25rem }
-  .argument, .spotlight p { font-size: 0.875rem; line-height: 1.25 }
-  .spotlight { padding-block: 0.35rem 0 }
-  .ledger { margin-top: 0.35rem }
-}

@@ -19,7 +19,7 @@ pub view Panel() {
     <span>"{@matched} of {@measures.size} markers match"</span>
   </p>
   <p class="message" role="status">{play.message}</p>
-  <div class="tools">
+  <div class="tools play-buttons">
     <button
       class="icon"
       aria-label="Undo"

@@ -1,3 +1,4 @@
+/* Its smaller sizes are in style.css, with the rest of the layouts for small windows. */
 .rack {
   --storey: min(1.5rem, 7.5rem / var(--tallest));
   display: flex;
@@ -78,15 +79,3 @@ small {
 }
 
 small :global(svg) { width: 0.7rem; height: 0.7rem }
-
-@media (max-width: 52rem) {
-  .rack { --storey: calc(3.4rem / var(--tallest)); padding-top: 0.5rem }
-  .shaft { width: 1rem }
-}
-
-@media (max-width: 52rem) and (orientation: portrait) and (34rem <= height < 48rem) {
-  .rack { --storey: calc(1.7rem / var(--tallest)); padding-top: 0.2rem; background-size: 100% 1.1rem, auto }
-  button { grid-template-rows: calc(var(--tallest) * var(--storey)) 1.35rem 1.1rem }
-  b { line-height: 1.35rem }
-  small { line-height: 1 }
-}
