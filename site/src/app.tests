@@ -1,4 +1,4 @@
-import test_tabs { css }
+import test_tabs { css, wait }
 import ./page { first_yard }
 import ./rules/grid
 
@@ -14,6 +14,17 @@ test "the first yard is drawn with its markers and its sheds" {
   // Only the roofs are darker than the clay.
   roofs = cells.filter(name => desk.marker(name) == "none" and desk.color(name).red < 150)
   expect roofs == ["D2", "A3", "C5"]
+}
+
+test "the first yard is solved as the README shows" {
+  desk = first_yard()
+  desk.tab.set_frame_rate(5)
+  desk.drag("E4", "A4")
+  expect desk.message() == "The 4 lies west from E4."
+  desk.drag("B2", "B5")
+  expect desk.tab.is_visible("Solved. Stand well back!")
+  wait(10s)
+  expect desk.tab.is_visible("Not a shed was touched.")
 }
 
 test "the rules show a fall's loads, and the controls are a click away" {
